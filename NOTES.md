@@ -1,0 +1,20 @@
+# Notes
+
+## Open questions about the spec
+
+- **What makes two records the same?** Here, the meter and the `id` that the meter gave the record. If an id comes again with another time or quantity, the first stands, and the second is kept as a conflict and never billed. So a meter that reuses ids is underbilled until someone reads the conflicts, and one that resends a reading under a new id is billed for both.
+- **What's a billing period, and when is its cutoff?** Here, a calendar month in UTC, the same for every customer. Its cutoff is a set time after its end, 48 hours by default. Local time, or a cycle for each customer, would need a change.
+- **What's "lifetime billed usage"?** Here, all of a meter's usage that took place in periods which have closed. On-time usage in an open period isn't billed yet, so it's shown apart.
+- **Is the console a web page?** The spec asks for an HTTP service, so here it's the operator's JSON routes, with no page.
+- **Should an invoice line have a price?** The spec gives no tariff, so a line has only a quantity.
+- **Can a meter move to another customer, or a wrong record be corrected?** The spec doesn't say, so neither can be done.
+- **Should a person confirm a cutoff?** Here the machine's clock decides, and closing is final. A clock that jumps months ahead closes those months for good, and their usage then waits as adjustments in the first month that's open.
+
+## Rules that must always hold
+
+1. A record that my meter sends more than once counts exactly once, even if its key was rotated in between.
+2. A record that the service acknowledged is never lost or altered, however late it came.
+3. A closed period's total never changes.
+4. My meter's lifetime billed usage equals its closed period totals plus its pending adjustments.
+5. An adjustment always lands in the earliest period that is still open.
+6. Only my meter's current key can add to my bill, only an operator can issue one, and only staff can read my usage.
