@@ -25,3 +25,9 @@ pub fn operator() -> TestClient { log_in("olga") }
 pub fn register(by: TestClient, meter: Str, customer: Str) -> Reply {
   by.post("/meters", json.object().put("id", meter).put("customer", customer).finish())
 }
+
+// Adds a member of the billing staff, and returns their id.
+pub fn hire(by: TestClient, name: Str) -> Text {
+  person = json.object().put("name", name).put("password", "{name} password").finish()
+  by.post("/staff", person).text_at("id")
+}
