@@ -11,12 +11,14 @@ import server/members
 import server/saved_state
 import ./access
 import ./console
+import ./periods
 import ./staff
 import ./state { database }
 
 fn add_routes(edit router: http.Router<Text>) {
   staff.add_routes(edit router)
   console.add_routes(edit router)
+  periods.add_routes(edit router)
   router.health("/healthz", () => true)
 }
 
@@ -28,6 +30,7 @@ fn main() {
   system.private_file_modes()  // so that this machine's other users can't read what it saves
   host = settings.host("HOST") else "127.0.0.1"
   port = settings.port("PORT") else 8080
+  cutoff_hours = settings.int("CUTOFF_HOURS", 0, 24 * 366) else 48
   http_config = http.Config {
     max_body: 65_536,
     staff_role: access.billing_role,
@@ -38,6 +41,7 @@ fn main() {
   http_config.validate(host)
   with saved_state.Store = database.open() {
     members.add_admin_from_env("OPERATOR_NAME", "OPERATOR_PASSWORD", database, access.operator_role)
+    periods.set_grace(1h * cutoff_hours)
     cores.each(config.core_count(port), _ => {
       http.serve(
         host,

@@ -1,8 +1,9 @@
 // Helpers for tests that run the real server on a simulated network, disk and clock. Each scene
 // starts just after 09:00 UTC on 2027-03-01.
 import json
-import server/scenarios { Reply, TestClient, anonymous, as_user }
+import server/scenarios { Reply, TestClient, anonymous, as_user, checkpoint, move_clock }
 import ./main
+import ./samples
 
 pub fn with_server(scene: fn()) {
   scenarios.run(
@@ -30,4 +31,8 @@ pub fn register(by: TestClient, meter: Str, customer: Str) -> Reply {
 pub fn hire(by: TestClient, name: Str) -> Text {
   person = json.object().put("name", name).put("password", "{name} password").finish()
   by.post("/staff", person).text_at("id")
+}
+
+pub fn move_clock_to(when: Str) {
+  move_clock(samples.at(when) - Moment.from_ms(checkpoint().at))
 }

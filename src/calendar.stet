@@ -1,0 +1,71 @@
+// Which billing periods are closed. A period is a month in UTC, and its cutoff comes a grace time
+// after its end. Periods close in order, so closing one only moves `first_open` on.
+import time
+import server/store
+
+pub type Period = time.YearMonth
+
+pub fn period_of(moment: Moment) -> Period { time.date(moment).year_month() }
+
+fn cutoff_of(period: Period, grace: Duration) -> Moment {
+  period.last_day().start_of_day() + 24h + grace
+}
+
+pub type Status = open_until(Moment) | closed_at(Moment)
+
+pub data StatusIndexes { cutoff: store.Due }
+
+pub StatusIndexes is store.Indexes<Period, Status> {
+  fn add_keys(edit self, _period: Period, status: Status) {
+    if status is :open_until(cutoff) { @cutoff.add(cutoff) }
+  }
+}
+
+pub type Calendar {
+  // Every earlier period is closed, and every later one is open.
+  pub readonly first_open: Period = Period { year: 0, month: 1 },
+  pub readonly grace: Duration = 0s,
+
+  // The periods from the server's first start through `first_open`.
+  pub readonly periods: store.Table<Period, Status, store.InMemory, StatusIndexes> = store.Table(),
+}
+
+pub Calendar is store.Tables
+
+pub fn Calendar.new() -> Calendar { Calendar {} }
+
+pub fn Calendar.is_closed(self, period: Period) -> Bool { period < @first_open }
+
+// The earliest period whose cutoff is still to come.
+pub fn Calendar.open_by_clock(self, now: Moment) -> Period { period_of(now - @grace) }
+
+// Closes every period whose cutoff has come.
+pub fn Calendar.close_due(edit self, now: Moment) {
+  next = @open_by_clock(now)
+  if next <= @first_open { return }
+
+  // A new server has nothing to invoice for the periods before its first start.
+  if @periods.has(@first_open) {
+    for period in @first_open.through(next) {
+      if period < next { @periods.put(period, :closed_at(now)) }
+    }
+  }
+
+  @first_open = next
+  @schedule_cutoff()
+}
+
+// A new grace time moves the cutoffs of open periods, and never opens a closed one.
+pub fn Calendar.set_grace(edit self, grace: Duration, now: Moment) {
+  @grace = grace
+  @close_due(now)
+  @schedule_cutoff()
+}
+
+pub fn Calendar.is_set_to(self, grace: Duration) -> Bool {
+  @periods.has(@first_open) and @grace == grace
+}
+
+fn Calendar.schedule_cutoff(edit self) {
+  @periods.put(@first_open, :open_until(cutoff_of(@first_open, @grace)))
+}
