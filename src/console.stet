@@ -8,7 +8,8 @@ import server/http { Created, Reply, Request, Response }
 import server/members
 import server/verbs { Verbs }
 import ./access { Operator, Reader }
-import ./meter { CustomerId, Meter, MeterId }
+import ./meter { Meter }
+import ./names { CustomerId, MeterId }
 import ./paging { Paging }
 import ./state { database }
 

@@ -1,22 +1,27 @@
-// A meter, as it's stored.
+// A meter, with what its records add up to in each period.
+import maps
+import ./calendar { Period }
+import ./names { CustomerId }
+import ./record { Record }
 
-const name_letters =
-  ascii_set_where(c => c is 'a'..='z' | 'A'..='Z' | '0'..='9' | '-' | '_' | '.' | ':')
+// `usage` came in time, and `adjustments` came late for earlier periods.
+pub data Total { usage: Int = 0, adjustments: Int = 0 }
 
-// A name needs no escaping in a path, and a spreadsheet won't take one for a formula.
-fn is_name(text: Str) -> Bool {
-  1 <= text.size <= 64
-    and (text[0].is_letter() or text[0].is_digit())
-    and text.bytes.all(byte => name_letters.has(byte))
+// `totals` has the periods in which a record is billed.
+pub data Meter { customer: CustomerId, totals: Map<Period, Total> = Map() }
+
+pub fn Meter.add(edit self, record: Record) {
+  var total = @totals.get(record.billed_in) else Total {}
+  if record.is_adjustment() {
+    total.adjustments += record.reading.quantity
+  } else {
+    total.usage += record.reading.quantity
+  }
+
+  @totals[record.billed_in] = total
 }
 
-pub type Name = Text
-  where is_name(it), "must be 1 to 64 letters, digits or - _ . : and start with a letter or digit"
-
-pub type MeterId = Name
-pub type CustomerId = Name
-
-pub data Meter { customer: CustomerId }
-
-expect is_name("m-1") and is_name("2027-03-01T09:00:00Z") and is_name("a".repeat(64))
-expect not is_name(each("", "..", "-1", "=1+1", "a/b", "a b", "é", "a".repeat(65)))
+// All of the meter's usage, whether or not it has been billed.
+pub fn Meter.recorded(self) -> Int {
+  Int(maps.sum(@totals, total => total.usage + total.adjustments))
+}

@@ -1,12 +1,17 @@
 // The stored data, and the rules that every change to it has to follow.
 import server/saved_state { Tx }
 import server/store
-import ./calendar { Calendar }
-import ./meter { Meter, MeterId }
+import ./calendar { Calendar, Period, period_of }
+import ./meter { Meter }
+import ./names { MeterId, RecordId }
+import ./record { Record }
 
 pub type State {
   pub calendar: Calendar = Calendar.new(),
   pub meters: store.Table<MeterId, Meter> = store.Table(),
+
+  // A resend may come at any time, so records are kept for good, on disk.
+  pub records: store.Table<(MeterId, RecordId), Record, store.OnDisk> = store.Table(),
 }
 
 pub State is store.Tables
@@ -18,13 +23,14 @@ pub State is saved_state.Stored {
 
   fn rules(before: State, after: State, edit tx: Tx) {
     // A new table won't compile until it's listed here.
-    State { calendar, meters } = after
+    State { calendar, meters, records } = after
+    first_open = calendar.first_open
 
-    stays_closed = calendar.first_open >= before.calendar.first_open
+    stays_closed = first_open >= before.calendar.first_open
     tx.guard_rule("a closed period never opens again", stays_closed)
 
-    closes_on_time = calendar.first_open == before.calendar.first_open
-      or calendar.first_open <= calendar.open_by_clock(tx.now)
+    closes_on_time =
+      first_open == before.calendar.first_open or first_open <= calendar.open_by_clock(tx.now)
     tx.guard_rule("no period closes before its cutoff", closes_on_time)
 
     meters_stay = meters.all_changes(before.meters, (_, was, now) => {
@@ -32,5 +38,42 @@ pub State is saved_state.Stored {
     })
 
     tx.guard_rule("a meter is never removed, or moved to another customer", meters_stay)
+
+    records_stay = records.all_old_rows(before.records, _ => false)
+    tx.guard_rule("a record is never changed or removed", records_stay)
+
+    is_placed = records.all_changes(before.records, ((meter, _), _, added) => {
+      record = added else return true
+      record.meter == meter
+        and record.period == period_of(record.reading.at)
+        and first_open >= calendar.open_by_clock(tx.now)
+        and record.billed_in == if record.period >= first_open { record.period } else { first_open }
+    })
+
+    tx.guard_rule("a record is billed in its own period, or else the earliest open one", is_placed)
+
+    is_frozen = meters.all_changes(before.meters, (_, was, now) => {
+      keeps_closed_totals(was, now, first_open) and keeps_closed_totals(now, was, first_open)
+    })
+
+    tx.guard_rule("a closed period's total never changes", is_frozen)
+
+    adds_up = records.totals_match(
+      before.records,
+      key: record => record.meter,
+      amount: record => record.reading.quantity,
+      totals: meters,
+      totals_before: before.meters,
+      total: meter => meter.recorded(),
+    )
+    tx.guard_rule("a meter's totals count each of its records once", adds_up)
   }
+}
+
+// Whether `other` has each total that `one` has for a closed period.
+fn keeps_closed_totals(one: Meter?, other: Meter?, first_open: Period) -> Bool {
+  meter = one else return true
+  meter.totals.all((period, total) => {
+    period >= first_open or (other is some(same) and same.totals.get(period) == total)
+  })
 }

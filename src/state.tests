@@ -1,14 +1,33 @@
 // These tests break each rule in `State.rules` on purpose. The routes never do, so nothing else
 // would notice if a rule were weakened or removed.
-import ./samples { at }
+import ./meter { Total }
+import ./record { Reading }
+import ./samples { at, month }
 
 fn now() -> Moment { at("2027-03-10T00:00:00Z") }
+
+fn new_record(period: Str, billed_in: Str) -> Record {
+  Record {
+    meter: "m1",
+    reading: Reading { at: at("{period}-05T00:00:00Z"), quantity: 5 },
+    period: month(period),
+    billed_in: month(billed_in),
+    received_at: now(),
+    key_id: "k1",
+  }
+}
+
+fn add(edit state: State, id: RecordId, record: Record) {
+  state.records.put(("m1", id), record)
+  expect state.meters.update("m1", meter => meter.add(record))
+}
 
 // Returns the name of the rule that the edit breaks. March is the first open period before it.
 fn broken_rule(make_edit: fn(edit State)) -> Text? {
   var before = State {}
   before.calendar.set_grace(48h, now())
   before.meters.insert("m1", Meter { customer: "ann" })
+  add(edit before, "r0", new_record("2027-02", "2027-02"))
   var after = copy before, tx = saved_state.fake_tx("", now())
   make_edit(edit after)
   saved_state.run_rules(before, after, edit tx)
@@ -27,4 +46,42 @@ test "a meter stays with its customer" {
   expect broken_rule(state => state.meters.insert("m2", Meter { customer: "bo" })) is none
   expect broken_rule(state => state.meters.put("m1", Meter { customer: "bo" })) == rule
   expect broken_rule(state => state.meters.remove("m1")) == rule
+}
+
+test "a record stays as it came" {
+  rule = "a record is never changed or removed"
+  expect broken_rule(state => state.records.remove(("m1", "r0"))) == rule
+  expect broken_rule(state => add(edit state, "r0", new_record("2027-02", "2027-03"))) == rule
+}
+
+test "a record has only one place" {
+  rule = "a record is billed in its own period, or else the earliest open one"
+  for period in ["2027-01", "2027-03"] {
+    expect broken_rule(state => add(edit state, "r1", new_record(period, "2027-03"))) is none
+    expect broken_rule(state => add(edit state, "r1", new_record(period, "2027-04"))) == rule
+  }
+
+  expect broken_rule(state => add(edit state, "r1", new_record("2027-01", "2027-02"))) == rule
+  misdated = Record { ..new_record("2027-03", "2027-03"), period: month("2027-02") }
+  expect broken_rule(state => add(edit state, "r1", misdated)) == rule
+}
+
+test "a closed total can't be edited, added or removed" {
+  (period, total) =
+    each(("2027-02", some(Total { usage: 6 })), ("2027-01", some(Total {})), ("2027-02", none))
+  broken = broken_rule(state => {
+    _ = state.meters.update("m1", meter => match total {
+      some(new) => meter.totals[month(period)] = new
+      none => _ = meter.totals.swap_remove(month(period))
+    })
+  })
+
+  expect broken == "a closed period's total never changes"
+}
+
+test "a record can't be left out of the totals, or counted twice" {
+  rule = "a meter's totals count each of its records once"
+  record = new_record("2027-03", "2027-03")
+  expect broken_rule(state => state.records.insert(("m1", "r1"), record)) == rule
+  expect broken_rule(state => for _ in 0..2 { add(edit state, "r1", record) }) == rule
 }

@@ -1,0 +1,53 @@
+// Takes in a meter's records. A record is known by its meter and its id, and never by the key that
+// it was sent with.
+import ./calendar { Period, period_of }
+import ./names { MeterId, RecordId }
+import ./record { Reading, Record, billing_period }
+import ./state { State }
+
+pub data Sender { meter: MeterId, key_id: Text }
+
+pub type Outcome =
+  | counted(Period)   // It's new, and is billed in its own period.
+  | deferred(Period)  // It's new and late, and is an adjustment in this period.
+  | merged            // It had already come.
+  | conflict          // Its id had already come with another reading, which stands.
+  | too_early         // It's dated in the future, so it isn't stored.
+
+// A meter's clock may be a little fast. One that's years fast would put usage in a period that
+// nobody will ever invoice.
+const max_clock_lead = 24h
+
+pub fn receive(
+  edit state: State,
+  sender: Sender,
+  id: RecordId,
+  reading: Reading,
+  now: Moment,
+) -> Outcome {
+  // The job that closes periods can run late, and a record mustn't slip in ahead of it.
+  state.calendar.close_due(now)
+
+  if state.records.get((sender.meter, id)) is some(first) {
+    return if first.reading == reading { :merged } else { :conflict }
+  }
+
+  if reading.at > now + max_clock_lead { return :too_early }
+
+  period = period_of(reading.at)
+  billed_in = billing_period(period, state.calendar.first_open)
+  record = Record {
+    meter: sender.meter,
+    reading,
+    period,
+    billed_in,
+    received_at: now,
+    key_id: sender.key_id,
+  }
+
+  var meter = state.meters.get(sender.meter) else panic("a key's meter is never removed")
+  meter.add(record)
+  state.meters.put(sender.meter, meter)
+  state.records.insert((sender.meter, id), record)
+  if record.is_adjustment() { :deferred(billed_in) } else { :counted(billed_in) }
+}

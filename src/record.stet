@@ -1,0 +1,25 @@
+// A usage record, and the period that it's billed in.
+import ./calendar { Period }
+import ./names { MeterId }
+
+// Usage in the meter's smallest unit, such as watt-hours or liters.
+pub type Quantity = Int where 0 <= it <= 1_000_000_000
+
+// What a meter says: when the usage took place, and how much it was.
+pub data Reading { at: Moment, quantity: Quantity }
+
+pub data Record {
+  meter: MeterId,  // This repeats part of the row's key, because a sum over rows can't see keys.
+  reading: Reading,
+  period: Period,  // when the usage took place
+  billed_in: Period,
+  received_at: Moment,
+  key_id: Text,
+} where period <= billed_in
+
+pub fn Record.is_adjustment(self) -> Bool { @billed_in != @period }
+
+// A record is billed in its own period if that's open, and otherwise in the earliest one that is.
+pub fn billing_period(period: Period, first_open: Period) -> Period {
+  if period < first_open { first_open } else { period }
+}
