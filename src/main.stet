@@ -15,10 +15,12 @@ import ./console
 import ./periods
 import ./staff
 import ./state { database }
+import ./uploads
 
 fn add_routes(edit router: http.Router<Text>) {
   staff.add_routes(edit router)
   console.add_routes(edit router)
+  uploads.add_routes(edit router)
   periods.add_routes(edit router)
   router.health("/healthz", () => true)
 }

@@ -1,6 +1,6 @@
 // Helpers for tests that run the real server on a simulated network, disk and clock. Each scene
 // starts just after 09:00 UTC on 2027-03-01.
-import json
+import json { Json }
 import server/scenarios { Reply, TestClient, anonymous, as_user, checkpoint, move_clock }
 import ./main
 import ./samples
@@ -35,4 +35,42 @@ pub fn hire(by: TestClient, name: Str) -> Text {
 
 pub fn move_clock_to(when: Str) {
   move_clock(samples.at(when) - Moment.from_ms(checkpoint().at))
+}
+
+// A meter that uses the key in this reply.
+pub fn with_key(name: Str, issued: Reply) -> TestClient {
+  as_user(name).with_header("authorization", "Bearer {issued.text_at("key")}")
+}
+
+// Registers a meter, and issues its key.
+pub fn install(by: TestClient, meter: Str, customer: Str = "ann") -> TestClient {
+  expect register(by, meter, customer).status() == 201
+  with_key(meter, by.post("/meters/{meter}/key", ""))
+}
+
+pub fn rotate(by: TestClient, meter: Str) -> TestClient {
+  with_key(meter, by.post("/meters/{meter}/key/rotate", `{"password":"olga password"}`))
+}
+
+pub data Usage is Json { id: Text, at: Text, quantity: Int }
+
+// February is open until 2027-03-03, and January has closed.
+pub fn february(id: Str, quantity: Int = 5) -> Usage {
+  Usage { id, at: "2027-02-20T00:00:00Z", quantity }
+}
+
+pub fn january(id: Str, quantity: Int = 5) -> Usage {
+  Usage { id, at: "2027-01-20T00:00:00Z", quantity }
+}
+
+pub fn march(id: Str, quantity: Int = 5) -> Usage {
+  Usage { id, at: "2027-03-01T00:00:00Z", quantity }
+}
+
+pub fn batch(records: [Usage]) -> Text { "\{\"records\":{json.encode(records)}}" }
+
+pub fn upload(meter: TestClient, records: [Usage]) -> Reply { meter.post("/usage", batch(records)) }
+
+pub fn outcomes(reply: Reply) -> List<Text> {
+  List.filled_by(reply.int_at("results.size"), i => reply.text_at("results.{i}.outcome"))
 }

@@ -1,0 +1,58 @@
+// The one route that a meter's key can use.
+import json { Json }
+import server/http { Request, Response, SignedIn }
+import server/rate
+import server/rules
+import server/verbs { Verbs }
+import ./access
+import ./calendar { Period }
+import ./ledger { Outcome }
+import ./names { RecordId }
+import ./record { Quantity, Reading }
+import ./state { database }
+
+pub fn add_routes(edit router: http.Router<Text>) {
+  options = http.Options { caller_kinds: access.meter_keys, max_body: 512 << 10 }
+  router.with(options, group => group.write("POST /usage", upload))
+}
+
+data SentRecord is Json { id: RecordId, at: Moment, quantity: Quantity }
+
+type Batch = List<SentRecord> where it.size <= 1_000, "may have at most 1,000 records"
+data Upload is Json { records: Batch }
+
+data Receipt is Json { id: Text, outcome: Text, billed_in: Period? = none }
+data Receipts is Json { results: List<Receipt> }
+
+// This keeps a broken or stolen meter from quickly filling the disk. It's counted by meter, so a
+// new key doesn't bring a new allowance.
+const allowance = rate.Rate { name: "records", n: 100_000, per: 24h, burst: 100_000 }
+
+// A batch is one change, so it's saved whole or not at all.
+fn upload(caller: SignedIn<Text>, request: Request, sent: Upload) -> Response {
+  sender = access.sender(database.members(), caller)
+  rate.enforce(allowance, sender.meter, sent.records.size)
+
+  // The records' own ids make a retry safe, and unlike an idempotency key they never expire.
+  database.write(request, rules.caller(caller).ignore_idempotency_key(), (state, tx) => {
+    var results = List<Receipt>()
+    for record in sent.records {
+      reading = Reading { at: record.at, quantity: record.quantity }
+      results.push(
+        receipt(record.id, ledger.receive(edit state, sender, record.id, reading, tx.now))
+      )
+    }
+
+    http.json_of(200, Receipts { results })
+  })
+}
+
+fn receipt(id: Str, outcome: Outcome) -> Receipt {
+  match outcome {
+    :counted(period) => Receipt { id, outcome: "counted", billed_in: period }
+    :deferred(period) => Receipt { id, outcome: "deferred", billed_in: period }
+    :merged => Receipt { id, outcome: "merged" }
+    :conflict => Receipt { id, outcome: "conflict" }
+    :too_early => Receipt { id, outcome: "too_early" }
+  }
+}
