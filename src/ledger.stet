@@ -2,7 +2,7 @@
 // it was sent with.
 import ./calendar { Period, period_of }
 import ./names { MeterId, RecordId }
-import ./record { Reading, Record, billing_period }
+import ./record { Reading, Record, ResendKey, Resends, billing_period }
 import ./state { State }
 
 pub data Sender { meter: MeterId, key_id: Text }
@@ -29,7 +29,16 @@ pub fn receive(
   state.calendar.close_due(now)
 
   if state.records.get((sender.meter, id)) is some(first) {
-    return if first.reading == reading { :merged } else { :conflict }
+    is_conflict = first.reading != reading
+    key = (
+      sender.meter,
+      id,
+      ResendKey { key_id: sender.key_id, at: reading.at, quantity: reading.quantity },
+    )
+    so_far = state.resends.get(key)
+      else Resends { times: 0, first_at: now, last_at: now, is_conflict }
+    state.resends.put(key, Resends { ..so_far, times: so_far.times + 1, last_at: now })
+    return if is_conflict { :conflict } else { :merged }
   }
 
   if reading.at > now + max_clock_lead { return :too_early }

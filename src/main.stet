@@ -12,6 +12,7 @@ import server/saved_state
 import server/saved_state_disk
 import ./access
 import ./console
+import ./explanations
 import ./periods
 import ./staff
 import ./state { database }
@@ -22,6 +23,7 @@ fn add_routes(edit router: http.Router<Text>) {
   console.add_routes(edit router)
   uploads.add_routes(edit router)
   periods.add_routes(edit router)
+  explanations.add_routes(edit router)
   router.health("/healthz", () => true)
 }
 

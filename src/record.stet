@@ -1,6 +1,7 @@
 // A usage record, and the period that it's billed in.
+import server/store
 import ./calendar { Period }
-import ./names { MeterId }
+import ./names { MeterId, RecordId }
 
 // Usage in the meter's smallest unit, such as watt-hours or liters.
 pub type Quantity = Int where 0 <= it <= 1_000_000_000
@@ -22,4 +23,18 @@ pub fn Record.is_adjustment(self) -> Bool { @billed_in != @period }
 // A record is billed in its own period if that's open, and otherwise in the earliest one that is.
 pub fn billing_period(period: Period, first_open: Period) -> Period {
   if period < first_open { first_open } else { period }
+}
+
+// The times that a record's id came again with one key and one reading. A meter that's stuck
+// retrying only adds to the count.
+pub data Resends { times: Int, first_at: Moment, last_at: Moment, is_conflict: Bool }
+
+pub data ResendKey is Ordered { key_id: Text, at: Moment, quantity: Int }
+
+pub data ResendIndexes { conflicts: store.Index<Moment> }
+
+pub ResendIndexes is store.Indexes<(MeterId, RecordId, ResendKey), Resends> {
+  fn add_keys(edit self, _key: (MeterId, RecordId, ResendKey), resends: Resends) {
+    if resends.is_conflict { @conflicts.add(resends.first_at) }
+  }
 }

@@ -4,7 +4,7 @@ import server/store
 import ./calendar { Calendar, Period, period_of }
 import ./meter { Meter }
 import ./names { MeterId, RecordId }
-import ./record { Record }
+import ./record { Record, ResendIndexes, ResendKey, Resends }
 
 pub type State {
   pub calendar: Calendar = Calendar.new(),
@@ -12,6 +12,8 @@ pub type State {
 
   // A resend may come at any time, so records are kept for good, on disk.
   pub records: store.Table<(MeterId, RecordId), Record, store.OnDisk> = store.Table(),
+  pub resends: store.Table<(MeterId, RecordId, ResendKey), Resends, store.OnDisk, ResendIndexes> =
+    store.Table(),
 }
 
 pub State is store.Tables
@@ -22,8 +24,8 @@ pub State is saved_state.Stored {
   keeps_members = true
 
   fn rules(before: State, after: State, edit tx: Tx) {
-    // A new table won't compile until it's listed here.
-    State { calendar, meters, records } = after
+    // A new table won't compile until it's listed here. Nothing is billed from `resends`.
+    State { calendar, meters, records, resends: _ } = after
     first_open = calendar.first_open
 
     stays_closed = first_open >= before.calendar.first_open

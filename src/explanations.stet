@@ -1,0 +1,156 @@
+// Tells staff why a record was counted, merged or deferred.
+import error
+import json { Json }
+import server/http { Request }
+import server/verbs { Verbs }
+import ./access { Reader }
+import ./calendar { Calendar, Period }
+import ./names { MeterId, RecordId }
+import ./paging { Paging }
+import ./record { Record, ResendKey, Resends }
+import ./state { database }
+
+pub fn add_routes(edit router: http.Router<Text>) {
+  router.read("GET /meters/:meter/records", list_records)
+  router.read("GET /meters/:meter/records/:id", explain)
+  router.read("GET /conflicts", list_conflicts)
+}
+
+type Verdict = counted | deferred | merged | conflict
+
+data RecordView is Json {
+  id: Text,
+  at: Moment,
+  quantity: Int,
+  period: Period,
+  billed_in: Period,
+  received_at: Moment,
+  key_id: Text,
+  outcome: Verdict,
+  why: Text,
+}
+
+fn RecordView.of(id: Str, record: Record, calendar: Calendar) -> RecordView {
+  RecordView {
+    id,
+    at: record.reading.at,
+    quantity: record.reading.quantity,
+    period: record.period,
+    billed_in: record.billed_in,
+    received_at: record.received_at,
+    key_id: record.key_id,
+    outcome: if record.is_adjustment() { :deferred } else { :counted },
+    why: why_billed(record, calendar),
+  }
+}
+
+fn why_billed(record: Record, calendar: Calendar) -> Text {
+  if not record.is_adjustment() {
+    return "It first arrived while its period, {record.period}, was open, so it is counted there."
+  }
+
+  closed = if calendar.periods.get(record.period) is some(:closed_at(moment)) {
+    "at {moment}"
+  } else {
+    "before this service started"
+  }
+
+  "It first arrived after its period, {record.period}, had closed {closed}. "
+    + "So it is an adjustment in {record.billed_in}, the earliest period that was open."
+}
+
+data ResendView is Json {
+  meter: Text,
+  id: Text,
+  at: Moment,
+  quantity: Int,
+  key_id: Text,
+  times: Int,
+  first_received_at: Moment,
+  last_received_at: Moment,
+  outcome: Verdict,
+  why: Text,
+}
+
+fn ResendView.of(
+  key: (MeterId, RecordId, ResendKey),
+  resends: Resends,
+  first: Record,
+) -> ResendView {
+  (meter, id, sent) = key
+  ResendView {
+    meter,
+    id,
+    at: sent.at,
+    quantity: sent.quantity,
+    key_id: sent.key_id,
+    times: resends.times,
+    first_received_at: resends.first_at,
+    last_received_at: resends.last_at,
+    outcome: if resends.is_conflict { :conflict } else { :merged },
+    why: why_not_billed(sent, resends, first),
+  }
+}
+
+fn why_not_billed(sent: ResendKey, resends: Resends, first: Record) -> Text {
+  if resends.is_conflict {
+    return "The meter had already used this id for {first.reading.quantity} at {first.reading.at}. "
+      + "That record stands, and this one is not billed."
+  }
+
+  key = if sent.key_id == first.key_id { "the same key" } else { "an earlier key" }
+  "The meter had already sent this record under {key}, so it is not counted again."
+}
+
+data Explanation { record: RecordView, resends: List<ResendView>, next: Text? }
+Explanation is Json { writes_null = true }
+
+fn explain(
+  _: Reader,
+  request: Request,
+  meter: MeterId,
+  id: RecordId,
+  paging: Paging,
+) -> Explanation {
+  database.read(request, state => {
+    record = error.found(state.records.get((meter, id)))
+    rows = state.resends.all().under((meter, id))
+    page =
+      rows.page(paging.from, paging.limit, (key, resends) => ResendView.of(key, resends, record))
+    Explanation {
+      record: RecordView.of(id, record, state.calendar),
+      resends: page.items,
+      next: page.next,
+    }
+  })
+}
+
+data RecordPage { records: List<RecordView>, next: Text? }
+RecordPage is Json { writes_null = true }
+
+fn list_records(_: Reader, request: Request, meter: MeterId, paging: Paging) -> RecordPage {
+  database.read(request, state => {
+    _ = error.found(state.meters.get(meter))
+    page = state.records.all().under(meter).page(paging.from, paging.limit, ((_, id), record) => {
+      RecordView.of(id, record, state.calendar)
+    })
+
+    RecordPage { records: page.items, next: page.next }
+  })
+}
+
+data ConflictPage { conflicts: List<ResendView>, next: Text? }
+ConflictPage is Json { writes_null = true }
+
+// A conflict may be real usage that nobody is billed for, so staff can see them all, newest first.
+fn list_conflicts(_: Reader, request: Request, paging: Paging) -> ConflictPage {
+  database.read(request, state => {
+    rows = state.resends.all_by(it => it.conflicts).reversed()
+    page = rows.page(paging.from, paging.limit, (key, resends) => {
+      first = state.records.get((key.0, key.1)) else panic("a resend follows its record")
+      ResendView.of(key, resends, first)
+    })
+
+    ConflictPage { conflicts: page.items, next: page.next }
+  })
+}

@@ -1,0 +1,72 @@
+import server/scenarios { wait }
+import ./scenes { february, install, january, move_clock_to, operator, rotate, upload, with_server }
+
+with scenarios
+
+test "staff can see each time that a record came, and why it counted once" {
+  with_server(() => {
+    olga = operator()
+    _ = scenes.hire(olga, "bea")
+    meter = install(olga, "m1")
+    first_key = olga.get("/meters").text_at("meters.0.key.id")
+    for _ in 0..3 { _ = upload(meter, [february("a")]) }
+    _ = upload(rotate(olga, "m1"), [february("a"), february("ab")])
+
+    told = scenes.log_in("bea").get("/meters/m1/records/a")
+    expect told.text_at("record.outcome") == "counted"
+      and told.text_at("record.key_id") == first_key
+    expect told.text_at("record.why")
+      == "It first arrived while its period, 2027-02, was open, so it is counted there."
+    expect told.int_at("resends.size") == 2
+    expect told.text_at("resends.0.outcome") == "merged" and told.int_at("resends.0.times") == 2
+    expect told.text_at("resends.0.why").contains("under the same key")
+    expect told.text_at("resends.1.outcome") == "merged" and told.int_at("resends.1.times") == 1
+    expect told.text_at("resends.1.why").contains("under an earlier key")
+  })
+}
+
+test "a deferred record says when its period closed, and where it went" {
+  with_server(() => {
+    olga = operator()
+    meter = install(olga, "m1")
+    move_clock_to("2027-03-03T00:00:00Z")
+    _ = upload(meter, [february("a"), january("b")])
+
+    closed_at = olga.get("/periods").text_at("periods.0.closed_at")
+    told = olga.get("/meters/m1/records/a")
+    expect told.text_at("record.outcome") == "deferred"
+    expect told.text_at("record.why")
+      == "It first arrived after its period, 2027-02, had closed at {closed_at}. "
+        + "So it is an adjustment in 2027-03, the earliest period that was open."
+    expect olga.get("/meters/m1/records/b")
+      .contains("2027-01, had closed before this service started")
+  })
+}
+
+test "conflicts are kept, and listed newest first" {
+  with_server(() => {
+    olga = operator()
+    (m1, m2) = (install(olga, "m1"), install(olga, "m2"))
+    _ = upload(m1, [february("a"), february("a"), february("a", 6)])
+    wait(1s)
+    _ = upload(m2, [february("a"), january("a")])
+
+    listed = olga.get("/conflicts")
+    expect listed.int_at("conflicts.size") == 2 and listed.text_at("conflicts.0.meter") == "m2"
+    expect listed.int_at("conflicts.1.quantity") == 6
+    expect listed.text_at("conflicts.1.why").contains("already used this id for 5 at 2027-02-20")
+    expect olga.get("/meters/m1/records/a").int_at("record.quantity") == 5
+  })
+}
+
+test "a meter's list has only its own records" {
+  with_server(() => {
+    olga = operator()
+    _ = upload(install(olga, "m1"), [february("b"), february("a")])
+    _ = upload(install(olga, "m10"), [february("c")])
+    listed = olga.get("/meters/m1/records")
+    expect listed.int_at("records.size") == 2 and listed.text_at("records.0.id") == "a"
+    expect olga.get("/meters/m1/records/c").status() == 404
+    expect olga.get("/meters/m2/records").status() == 404
+  })
+}
