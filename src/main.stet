@@ -11,6 +11,7 @@ import server/members
 import server/saved_state
 import server/saved_state_disk
 import ./access
+import ./billing
 import ./console
 import ./explanations
 import ./periods
@@ -23,6 +24,7 @@ fn add_routes(edit router: http.Router<Text>) {
   console.add_routes(edit router)
   uploads.add_routes(edit router)
   periods.add_routes(edit router)
+  billing.add_routes(edit router)
   explanations.add_routes(edit router)
   router.health("/healthz", () => true)
 }

@@ -1,7 +1,7 @@
 // Helpers for tests that run the real server on a simulated network, disk and clock. Each scene
 // starts just after 09:00 UTC on 2027-03-01.
 import json { Json }
-import server/scenarios { Reply, TestClient, anonymous, as_user, checkpoint, move_clock }
+import server/scenarios { Reply, TestClient, anonymous, as_user, checkpoint, move_clock, wait }
 import ./main
 import ./samples
 
@@ -73,4 +73,10 @@ pub fn upload(meter: TestClient, records: [Usage]) -> Reply { meter.post("/usage
 
 pub fn outcomes(reply: Reply) -> List<Text> {
   List.filled_by(reply.int_at("results.size"), i => reply.text_at("results.{i}.outcome"))
+}
+
+// The job that closes periods notices a moved clock within 2 s.
+pub fn pass_cutoff(cutoff: Str) {
+  move_clock_to(cutoff)
+  wait(3s)
 }
