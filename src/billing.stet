@@ -1,4 +1,4 @@
-// What billing staff read: each meter's statement.
+// A meter's statement: its total in each period, and its lifetime billed usage.
 import error
 import json { Json }
 import server/http { Request }

@@ -14,6 +14,7 @@ import ./access
 import ./billing
 import ./console
 import ./explanations
+import ./invoices
 import ./periods
 import ./staff
 import ./state { database }
@@ -25,6 +26,7 @@ fn add_routes(edit router: http.Router<Text>) {
   uploads.add_routes(edit router)
   periods.add_routes(edit router)
   billing.add_routes(edit router)
+  invoices.add_routes(edit router)
   explanations.add_routes(edit router)
   router.health("/healthz", () => true)
 }

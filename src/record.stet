@@ -20,6 +20,17 @@ pub data Record {
 
 pub fn Record.is_adjustment(self) -> Bool { @billed_in != @period }
 
+// Adjustments are found by the period that they're billed in, and then by meter and time.
+pub data RecordIndexes { adjustments: store.Index<(Period, MeterId, Moment)> }
+
+pub RecordIndexes is store.Indexes<(MeterId, RecordId), Record> {
+  fn add_keys(edit self, _key: (MeterId, RecordId), record: Record) {
+    if record.is_adjustment() {
+      @adjustments.add((record.billed_in, record.meter, record.reading.at))
+    }
+  }
+}
+
 // A record is billed in its own period if that's open, and otherwise in the earliest one that is.
 pub fn billing_period(period: Period, first_open: Period) -> Period {
   if period < first_open { first_open } else { period }

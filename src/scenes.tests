@@ -80,3 +80,10 @@ pub fn pass_cutoff(cutoff: Str) {
   move_clock_to(cutoff)
   wait(3s)
 }
+
+// Returns an invoice's lines.
+pub fn invoice(by: TestClient, period: Str) -> List<Text> {
+  reply = by.get("/periods/{period}/invoice.csv")
+  expect reply.status() == 200
+  reply.body.lines().map(line => copy line)
+}

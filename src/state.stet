@@ -4,14 +4,15 @@ import server/store
 import ./calendar { Calendar, Period, period_of }
 import ./meter { Meter }
 import ./names { MeterId, RecordId }
-import ./record { Record, ResendIndexes, ResendKey, Resends }
+import ./record { Record, RecordIndexes, ResendIndexes, ResendKey, Resends }
 
 pub type State {
   pub calendar: Calendar = Calendar.new(),
   pub meters: store.Table<MeterId, Meter> = store.Table(),
 
   // A resend may come at any time, so records are kept for good, on disk.
-  pub records: store.Table<(MeterId, RecordId), Record, store.OnDisk> = store.Table(),
+  pub records: store.Table<(MeterId, RecordId), Record, store.OnDisk, RecordIndexes> =
+    store.Table(),
   pub resends: store.Table<(MeterId, RecordId, ResendKey), Resends, store.OnDisk, ResendIndexes> =
     store.Table(),
 }
