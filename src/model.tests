@@ -1,0 +1,128 @@
+// Runs generated steps on the whole server and on a plain model, and compares them after each one.
+// The model is written from SPEC.md and README.md, and calls none of the server's code.
+import maps
+import server/scenarios { TestClient, kill, power_loss, start }
+import ./scenes { Usage, install, invoice, operator, outcomes, rotate, upload, with_server }
+
+type Meter = m1 | m2
+type Id = a | b | c
+type Amount = Int where 0 <= it <= 2
+type Month = Int where 1 <= it <= 4  // of 2027
+
+data Sent { meter: Meter, id: Id, month: Month, quantity: Amount }
+
+type Step = send(Sent) | resend_all | rotate_key(Meter) | end_month | pass_cutoff | lose_power
+type Steps = List<Step> where it.size <= 12
+
+data Billed { sent: Sent, billed_in: Int }
+
+// It's the first of the month after `first_open` if `has_ended`, and otherwise the third of
+// `first_open` itself.
+type Model {
+  first_open: Int = 2,
+  has_ended: Bool = true,
+  records: Map<(Meter, Id), Billed> = Map(),
+}
+
+fn Model.send(edit self, sent: Sent) -> Text {
+  if @records.get((sent.meter, sent.id)) is some(first) {
+    return if first.sent == sent { "merged" } else { "conflict" }
+  }
+
+  if sent.month > @first_open + (if @has_ended { 1 } else { 0 }) { return "too_early" }
+  @records[(sent.meter, sent.id)] = Billed { sent, billed_in: max(sent.month, @first_open) }
+  if sent.month < @first_open { "deferred" } else { "counted" }
+}
+
+fn Model.sum(self, meter: Meter, counts: fn(Billed) -> Bool) -> Int {
+  Int(maps.sum(@records, it => if it.sent.meter == meter and counts(it) {
+    it.sent.quantity
+  } else {
+    0
+  }))
+}
+
+fn period(month: Int) -> Text {
+  "{2027 + (month - 1) / 12}-{((month - 1) % 12 + 1).zero_pad(2)}"
+}
+
+fn Model.invoice_lines(self, month: Int) -> List<Text> {
+  var lines = List<Text>()
+  for meter in Meter.all {
+    if not @records.any((_, it) => it.sent.meter == meter and it.billed_in == month) { continue }
+    usage = @sum(meter, it => it.billed_in == month and it.sent.month == month)
+    lines.push("{period(month)},usage,ann,{meter.name},{usage},{period(month)},,")
+  }
+
+  for _, record in @records {
+    Sent { meter, id, month: used_in, quantity } = record.sent
+    if record.billed_in != month or used_in == month { continue }
+    used = "{period(used_in)},{id.name},{period(used_in)}-01T00:00:00.000Z"
+    lines.push("{period(month)},adjustment,ann,{meter.name},{quantity},{used}")
+  }
+
+  lines
+}
+
+fn compare(model: Model, staff: TestClient) {
+  open = model.first_open
+  for meter in Meter.all {
+    statement = staff.get("/meters/{meter.name}")
+    expect statement.int_at("balance.lifetime_billed")
+      == model.sum(meter, it => it.sent.month < open)
+    expect statement.int_at("balance.closed_total") == model.sum(meter, it => it.billed_in < open)
+    expect statement.int_at("balance.pending_adjustments")
+      == model.sum(meter, it => it.billed_in == open and it.sent.month < open)
+    expect statement.int_at("balance.unbilled") == model.sum(meter, it => it.sent.month >= open)
+  }
+
+  for month in 2..open {
+    expect invoice(staff, period(month))[1..].sorted() == model.invoice_lines(month).sorted()
+  }
+}
+
+fn send(edit model: Model, meters: [TestClient], sent: Sent) {
+  usage = Usage {
+    id: sent.id.name,
+    at: "{period(sent.month)}-01T00:00:00Z",
+    quantity: sent.quantity,
+  }
+
+  expect outcomes(upload(meters[Int(sent.meter)], [usage])) == [model.send(sent)]
+}
+
+test "the server agrees with a plain model" (steps: Steps) with scenarios {
+  set_time_limit(5m)
+  with_server(() => {
+    var olga = operator(), model = Model {}
+    var meters: List<TestClient> = [install(olga, "m1"), install(olga, "m2")]
+
+    // The last cutoff puts what's pending on an invoice.
+    for step in steps + [Step.pass_cutoff] {
+      match step {
+        :send(sent) => send(edit model, meters, sent)
+        :resend_all => for record in model.records.values() {
+          send(edit model, meters, record.sent)
+        }
+        :rotate_key(meter) => meters[Int(meter)] = rotate(olga, meter.name)
+        :end_month => if not model.has_ended {
+          model.has_ended = true
+          scenes.move_clock_to("{period(model.first_open + 1)}-01T00:00:00Z")
+          olga = operator()
+        }
+        :pass_cutoff => {
+          model.first_open += 1
+          model.has_ended = false
+          scenes.pass_cutoff("{period(model.first_open)}-03T00:00:00Z")
+          olga = operator()
+        }
+        :lose_power => {
+          power_loss()
+          start([])
+        }
+      }
+
+      compare(model, olga)
+    }
+  })
+}
