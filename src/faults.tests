@@ -1,0 +1,122 @@
+// Meters that retry through broken links, crashes and bad disks.
+import tasks
+import server/fakes
+import server/scenarios { TestClient, send_sigterm, start, wait }
+import ./scenes {
+  february, install, invoice, january, operator, outcomes, rotate, upload, with_server,
+}
+
+with scenarios
+
+fn recorded(staff: TestClient) -> Int {
+  statement = staff.get("/meters/m1")
+  statement.int_at("balance.lifetime_billed") + statement.int_at("balance.unbilled")
+}
+
+test "whatever fails, an acknowledged record is kept and a retry counts once" {
+  set_time_limit(5m)
+  with_server(() => {
+    olga = operator()
+    meter = install(olga, "m1")
+    batches = [[february("a", 1), january("b", 20)], [january("b", 20), february("c", 300)]]
+    replies = simulate(() => tasks.map_index(2, i => upload(meter, batches[i])))
+
+    // Each batch is saved whole or not at all.
+    expect [0, 21, 320, 321].has(recorded(olga))
+
+    rotated = rotate(olga, "m1")
+    for i, reply in replies {
+      again = outcomes(upload(rotated, batches[i]))
+      if reply.end is :status(200) { expect again == ["merged", "merged"] }
+    }
+
+    expect recorded(olga) == 321
+  })
+}
+
+test "whatever fails around a cutoff, each record is on one invoice" {
+  set_time_limit(5m)
+  with_server(() => {
+    meter = install(operator(), "m1")
+    records = [february("a", 1), february("b", 20), february("c", 300)]
+    scenes.move_clock_to("2027-03-02T23:59:57Z")
+    replies = simulate(() => tasks.map_index(3, i => {
+      wait(1500ms * (i + 1))
+      upload(meter, [records[i]])
+    }))
+
+    wait(3s)
+    olga = operator()
+    closed = invoice(olga, "2027-02")
+    _ = upload(meter, records)
+    expect invoice(olga, "2027-02") == closed
+
+    // What a meter was told is what's billed.
+    for i, reply in replies {
+      if reply.end is not :status(200) { continue }
+      told = olga.get("/meters/m1/records/{records[i].id}")
+      expect told.text_at("record.billed_in") == reply.text_at("results.0.billed_in")
+    }
+
+    scenes.pass_cutoff("2027-04-03T00:00:00Z")
+    lines = closed[1..].map(line => copy line)
+      + invoice(operator(), "2027-03")[1..].map(line => copy line)
+    expect lines.sum(line => line.split(',').get(4)?.to_int() else panic("a line has no quantity"))
+      == 321
+  })
+}
+
+fn raw_upload(key: Str, body: Str) -> Text {
+  "POST /usage HTTP/1.1\r\nhost: 127.0.0.1\r\nauthorization: Bearer {key}\r\nconnection: close\r\n"
+    + "content-type: application/json\r\ncontent-length: {body.size}\r\n\r\n{body}"
+}
+
+test "an upload that's cut off saves nothing, and its retries count once" {
+  with_server(() => {
+    olga = operator()
+    _ = scenes.register(olga, "m1", "ann")
+    key = olga.post("/meters/m1/key", "").text_at("key")
+    request = raw_upload(key, scenes.batch([february("a", 1), february("b", 20)]))
+    half = request.first_bytes(request.size - 30)
+
+    _ = fakes.send_request(scenarios.port, half, half_close: true, read_delay_ms: 0)
+    expect recorded(olga) == 0
+
+    // This time the server is shut down while it waits for the rest.
+    tasks.all(
+      () => {
+        _ = fakes.send_request(scenarios.port, half, half_close: false, read_delay_ms: 0)
+      },
+      () => {
+        wait(1s)
+        send_sigterm()
+      },
+    )
+    start([])
+    expect recorded(olga) == 0
+
+    for outcome in ["counted", "merged"] {
+      (reply, _) = fakes.send_request(scenarios.port, request, half_close: false, read_delay_ms: 0)
+      expect reply.count(outcome) == 2 and recorded(olga) == 21
+    }
+  })
+}
+
+test "an upload that races a rotation counts once" {
+  with_server(() => {
+    olga = operator()
+    meter = install(olga, "m1")
+    seen = simulate(only: [], () => tasks.map_index(2, i => {
+      upload(
+        if i == 0 {
+          meter
+        } else {
+          scenes.with_key("m1", olga.post("/meters/m1/key/rotate", ""))
+        },
+        [february("a")],
+      )
+    }))
+
+    expect seen.count(reply => reply.contains("counted")) == 1 and recorded(olga) == 5
+  })
+}
