@@ -1,11 +1,14 @@
 // Takes in a meter's records. A record is known by its meter and its id, and never by the key that
 // it was sent with.
+import json { Json }
 import ./calendar { Period, period_of }
 import ./names { MeterId, RecordId }
-import ./record { Reading, Record, ResendKey, Resends, billing_period }
-import ./state { State }
+import ./record { Quantity, Reading, Record, ResendKey, Resends, billing_period }
+import ./state { State, is_placed }
 
 pub data Sender { meter: MeterId, key_id: Text }
+
+pub data SentRecord is Json { id: RecordId, at: Moment, quantity: Quantity }
 
 pub type Outcome =
   | counted(Period)   // It's new, and is billed in its own period.
@@ -18,23 +21,41 @@ pub type Outcome =
 // nobody will ever invoice.
 const max_clock_lead = 24h
 
+// Returns each record's outcome, in order.
 pub fn receive(
+  edit state: State,
+  sender: Sender,
+  batch: [SentRecord],
+  now: Moment,
+) -> List<Outcome> {
+  // The job that closes periods can run late, and a record mustn't slip in ahead of it.
+  state.calendar.close_due(now)
+
+  spec start = state
+  var outcomes = List<Outcome>()
+  for sent in batch {
+    invariant only_gained_records(start, state)
+
+    reading = Reading { at: sent.at, quantity: sent.quantity }
+    outcomes.push(receive_one(edit state, sender, sent.id, reading, now))
+  }
+
+  outcomes
+}
+
+fn receive_one(
   edit state: State,
   sender: Sender,
   id: RecordId,
   reading: Reading,
   now: Moment,
 ) -> Outcome {
-  // The job that closes periods can run late, and a record mustn't slip in ahead of it.
-  state.calendar.close_due(now)
+  claim only_gained_records(old state, state)
 
   if state.records.get((sender.meter, id)) is some(first) {
     is_conflict = first.reading != reading
-    key = (
-      sender.meter,
-      id,
-      ResendKey { key_id: sender.key_id, at: reading.at, quantity: reading.quantity },
-    )
+    sent = ResendKey { key_id: sender.key_id, at: reading.at, quantity: reading.quantity }
+    key = (sender.meter, id, sent)
     so_far = state.resends.get(key)
       else Resends { times: 0, first_at: now, last_at: now, is_conflict }
     state.resends.put(key, Resends { ..so_far, times: so_far.times + 1, last_at: now })
@@ -59,4 +80,26 @@ pub fn receive(
   state.meters.put(sender.meter, meter)
   state.records.insert((sender.meter, id), record)
   if record.is_adjustment() { :deferred(billed_in) } else { :counted(billed_in) }
+}
+
+// What `State.rules` needs to know of a batch, however many records it has.
+spec fn only_gained_records(before: State, after: State) -> Bool {
+  first_open = before.calendar.first_open
+  identical(after.calendar, before.calendar)
+    and after.records.has_same_origin(before.records)
+    and after.meters.has_same_origin(before.meters)
+    and every key: (MeterId, RecordId) {
+      match (before.records.row(key), after.records.row(key)) {
+        (none, some(added)) => is_placed(key.0, added, first_open)
+        (was, now) => identical(was, now)
+      }
+    }
+    and every id: MeterId {
+      match (before.meters.row(id), after.meters.row(id)) {
+        (some(was), some(now)) => now.customer == was.customer and every period: Period {
+          period >= first_open or now.totals.get(period) == was.totals.get(period)
+        }
+        (was, now) => was is none and now is none
+      }
+    }
 }

@@ -18,7 +18,8 @@ fn send(
   meter: MeterId = "m1",
   key_id: Str = "k1",
 ) -> Outcome {
-  receive(edit state, Sender { meter, key_id }, id, Reading { at: at(used_at), quantity }, at(now))
+  batch = [SentRecord { id, at: at(used_at), quantity }]
+  receive(edit state, Sender { meter, key_id }, batch, at(now))[0]
 }
 
 fn total(state: State, period: Str) -> Total? {

@@ -30,36 +30,45 @@ pub State is saved_state.Stored {
     first_open = calendar.first_open
 
     stays_closed = first_open >= before.calendar.first_open
-    tx.guard_rule("a closed period never opens again", stays_closed)
+    kept_stays_closed = tx.keeps_rule("a closed period never opens again", stays_closed)
+    proved require kept_stays_closed
 
     closes_on_time =
       first_open == before.calendar.first_open or first_open <= calendar.open_by_clock(tx.now)
-    tx.guard_rule("no period closes before its cutoff", closes_on_time)
+    kept_closes_on_time = tx.keeps_rule("no period closes before its cutoff", closes_on_time)
+    proved require kept_closes_on_time
 
     meters_stay = meters.all_changes(before.meters, (_, was, now) => {
       was is none or now?.customer == was?.customer
     })
 
-    tx.guard_rule("a meter is never removed, or moved to another customer", meters_stay)
+    kept_meters_stay =
+      tx.keeps_rule("a meter is never removed, or moved to another customer", meters_stay)
+    proved require kept_meters_stay
 
     records_stay = records.all_old_rows(before.records, _ => false)
-    tx.guard_rule("a record is never changed or removed", records_stay)
+    kept_records_stay = tx.keeps_rule("a record is never changed or removed", records_stay)
+    proved require kept_records_stay
 
-    is_placed = records.all_changes(before.records, ((meter, _), _, added) => {
-      record = added else return true
-      record.meter == meter
-        and record.period == period_of(record.reading.at)
-        and first_open >= calendar.open_by_clock(tx.now)
-        and record.billed_in == if record.period >= first_open { record.period } else { first_open }
+    is_up_to_date = first_open >= calendar.open_by_clock(tx.now)
+    placed = records.all_changes(before.records, ((meter, _), _, now) => {
+      if now is some(record) {
+        is_up_to_date and is_placed(meter, record, first_open)
+      } else {
+        true
+      }
     })
 
-    tx.guard_rule("a record is billed in its own period, or else the earliest open one", is_placed)
+    kept_placed =
+      tx.keeps_rule("a record is billed in its own period, or else the earliest open one", placed)
+    proved require kept_placed
 
     is_frozen = meters.all_changes(before.meters, (_, was, now) => {
       keeps_closed_totals(was, now, first_open) and keeps_closed_totals(now, was, first_open)
     })
 
-    tx.guard_rule("a closed period's total never changes", is_frozen)
+    kept_is_frozen = tx.keeps_rule("a closed period's total never changes", is_frozen)
+    proved require kept_is_frozen
 
     adds_up = records.totals_match(
       before.records,
@@ -71,6 +80,12 @@ pub State is saved_state.Stored {
     )
     tx.guard_rule("a meter's totals count each of its records once", adds_up)
   }
+}
+
+pub fn is_placed(meter: MeterId, record: Record, first_open: Period) -> Bool {
+  record.meter == meter
+    and record.period == period_of(record.reading.at)
+    and record.billed_in == if record.period >= first_open { record.period } else { first_open }
 }
 
 // Whether `other` has each total that `one` has for a closed period.

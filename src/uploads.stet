@@ -6,17 +6,13 @@ import server/rules
 import server/verbs { Verbs }
 import ./access
 import ./calendar { Period }
-import ./ledger { Outcome }
-import ./names { RecordId }
-import ./record { Quantity, Reading }
+import ./ledger { Outcome, SentRecord }
 import ./state { database }
 
 pub fn add_routes(edit router: http.Router<Text>) {
   options = http.Options { caller_kinds: access.meter_keys, max_body: 512 << 10 }
   router.with(options, group => group.write("POST /usage", upload))
 }
-
-data SentRecord is Json { id: RecordId, at: Moment, quantity: Quantity }
 
 type Batch = List<SentRecord> where it.size <= 1_000, "may have at most 1,000 records"
 data Upload is Json { records: Batch }
@@ -35,14 +31,8 @@ fn upload(caller: SignedIn<Text>, request: Request, sent: Upload) -> Response {
 
   // The records' own ids make a retry safe, and unlike an idempotency key they never expire.
   database.write(request, rules.caller(caller).ignore_idempotency_key(), (state, tx) => {
-    var results = List<Receipt>()
-    for record in sent.records {
-      reading = Reading { at: record.at, quantity: record.quantity }
-      results.push(
-        receipt(record.id, ledger.receive(edit state, sender, record.id, reading, tx.now))
-      )
-    }
-
+    outcomes = ledger.receive(edit state, sender, sent.records, tx.now)
+    results = List.filled_by(outcomes.size, i => receipt(sent.records[i].id, outcomes[i]))
     http.json_of(200, Receipts { results })
   })
 }
