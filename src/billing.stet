@@ -27,7 +27,7 @@ fn statement(_: Reader, request: Request, meter: MeterId) -> Statement {
     Statement {
       id: meter,
       customer: found.customer,
-      balance: found.balance(state.calendar.first_open),
+      balance: error.found(state.balance(meter)),
       periods: periods.sorted_by(total => total.period),
     }
   })

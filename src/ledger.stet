@@ -28,34 +28,45 @@ pub fn receive(
   batch: [SentRecord],
   now: Moment,
 ) -> List<Outcome> {
+  claim result.size == batch.size
+  claim every i, sent in batch { is_true_of(state, sender.meter, sent, result[i], now) }
+
   // The job that closes periods can run late, and a record mustn't slip in ahead of it.
   state.calendar.close_due(now)
 
   spec start = state
   var outcomes = List<Outcome>()
-  for sent in batch {
+  for at, sent in batch {
+    invariant outcomes.size == at
+    invariant every i in 0..at { is_true_of(state, sender.meter, batch[i], outcomes[i], now) }
     invariant only_gained_records(start, state)
+    invariant if start.adds_up() { state.adds_up() }
 
-    reading = Reading { at: sent.at, quantity: sent.quantity }
-    outcomes.push(receive_one(edit state, sender, sent.id, reading, now))
+    outcomes.push(receive_one(edit state, sender, sent, now))
   }
 
   outcomes
 }
 
-fn receive_one(
-  edit state: State,
-  sender: Sender,
-  id: RecordId,
-  reading: Reading,
-  now: Moment,
-) -> Outcome {
-  claim only_gained_records(old state, state)
+fn receive_one(edit state: State, sender: Sender, sent: SentRecord, now: Moment) -> Outcome {
+  // A resend is known as one whatever its key, and only a new record adds to a bill.
+  claim (result is :merged | :conflict)
+    == ((old state).records.row((sender.meter, sent.id)) is not none)
+  claim if result is :merged | :conflict | :too_early {
+    identical(state.records, old state.records) and identical(state.meters, old state.meters)
+  } else {
+    state.records.differs_only_at(old state.records, (sender.meter, sent.id))
+  }
 
-  if state.records.get((sender.meter, id)) is some(first) {
+  claim is_true_of(state, sender.meter, sent, result, now)
+  claim only_gained_records(old state, state)
+  claim if (old state).adds_up() { state.adds_up() }
+
+  reading = Reading { at: sent.at, quantity: sent.quantity }
+  if state.records.get((sender.meter, sent.id)) is some(first) {
     is_conflict = first.reading != reading
-    sent = ResendKey { key_id: sender.key_id, at: reading.at, quantity: reading.quantity }
-    key = (sender.meter, id, sent)
+    resend = ResendKey { key_id: sender.key_id, at: sent.at, quantity: sent.quantity }
+    key = (sender.meter, sent.id, resend)
     so_far = state.resends.get(key)
       else Resends { times: 0, first_at: now, last_at: now, is_conflict }
     state.resends.put(key, Resends { ..so_far, times: so_far.times + 1, last_at: now })
@@ -78,8 +89,27 @@ fn receive_one(
   var meter = state.meters.get(sender.meter) else panic("a key's meter is never removed")
   meter.add(record)
   state.meters.put(sender.meter, meter)
-  state.records.insert((sender.meter, id), record)
+  state.records.insert((sender.meter, sent.id), record)
   if record.is_adjustment() { :deferred(billed_in) } else { :counted(billed_in) }
+}
+
+// Whether the stored records bear out what a meter is told.
+spec fn is_true_of(
+  state: State,
+  meter: MeterId,
+  sent: SentRecord,
+  told: Outcome,
+  now: Moment,
+) -> Bool {
+  if told is :too_early { return sent.at > now + 24h }
+  stored = state.records.row((meter, sent.id)) else return false
+  is_same = stored.reading.at == sent.at and stored.reading.quantity == sent.quantity
+  match told {
+    :counted(period) => is_same and stored.billed_in == period and stored.period == period
+    :deferred(period) => is_same and stored.billed_in == period and stored.period < period
+    :merged => is_same
+    :conflict | :too_early => not is_same
+  }
 }
 
 // What `State.rules` needs to know of a batch, however many records it has.

@@ -12,6 +12,16 @@ pub data Total { usage: Int = 0, adjustments: Int = 0 }
 pub data Meter { customer: CustomerId, totals: Map<Period, Total> = Map() }
 
 pub fn Meter.add(edit self, record: Record) {
+  claim every first_open: Period {
+    @billed(first_open)
+      == (old self).billed(first_open)
+        + if record.is_adjustment() or record.period < first_open {
+          record.reading.quantity
+        } else {
+          0
+        }
+  }
+
   var total = @totals.get(record.billed_in) else Total {}
   if record.is_adjustment() {
     total.adjustments += record.reading.quantity
@@ -24,7 +34,14 @@ pub fn Meter.add(edit self, record: Record) {
 
 // All of the meter's usage, whether or not it has been billed.
 pub fn Meter.recorded(self) -> Int {
-  Int(maps.sum(@totals, total => total.usage + total.adjustments))
+  Int(maps.sum(@totals, total => total.usage) + maps.sum(@totals, total => total.adjustments))
+}
+
+// The totals of the closed periods, plus the adjustments that are pending in open ones.
+pub spec fn Meter.billed(self, first_open: Period) -> Int {
+  @totals.entry_list().sum(entry => {
+    entry.value.adjustments + if entry.key < first_open { entry.value.usage } else { 0 }
+  })
 }
 
 pub data Balance is Json {
@@ -35,8 +52,27 @@ pub data Balance is Json {
 }
 
 pub fn Meter.balance(self, first_open: Period) -> Balance {
+  claim result.closed_total == @totals.entry_list().sum(entry => {
+    if entry.key < first_open { entry.value.usage + entry.value.adjustments } else { 0 }
+  })
+
+  claim result.pending_adjustments == @totals.entry_list().sum(entry => {
+    if entry.key < first_open { 0 } else { entry.value.adjustments }
+  })
+
+  claim result.lifetime_billed == result.closed_total + result.pending_adjustments
+  claim result.lifetime_billed == @billed(first_open)
+
   var closed_total = 0, pending_adjustments = 0, unbilled = 0
-  for period, total in @totals {
+  entries = @totals.entry_list()
+  for at, entry in entries {
+    invariant closed_total + pending_adjustments + unbilled
+      == entries[..at].sum(it => it.value.usage) + entries[..at].sum(it => it.value.adjustments)
+    invariant closed_total + pending_adjustments == entries[..at].sum(it => {
+      it.value.adjustments + if it.key < first_open { it.value.usage } else { 0 }
+    })
+
+    (period, total) = (entry.key, entry.value)
     if period < first_open {
       closed_total += total.usage + total.adjustments
     } else {

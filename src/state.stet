@@ -2,7 +2,7 @@
 import server/saved_state { Tx }
 import server/store
 import ./calendar { Calendar, Period, period_of }
-import ./meter { Meter }
+import ./meter { Balance, Meter }
 import ./names { MeterId, RecordId }
 import ./record { Record, RecordIndexes, ResendIndexes, ResendKey, Resends }
 
@@ -79,6 +79,10 @@ pub State is saved_state.Stored {
       total: meter => meter.recorded(),
     )
     tx.guard_rule("a meter's totals count each of its records once", adds_up)
+
+    if not tx.skips_proof {
+      proved require if before.adds_up() { after.adds_up() }
+    }
   }
 }
 
@@ -94,4 +98,58 @@ fn keeps_closed_totals(one: Meter?, other: Meter?, first_open: Period) -> Bool {
   meter.totals.all((period, total) => {
     period >= first_open or (other is some(same) and same.totals.get(period) == total)
   })
+}
+
+// Every total is the sum of the stored records that belong in it. A new server starts out that way,
+// and `State.rules` proves that each change keeps it so.
+pub spec fn State.adds_up(self) -> Bool {
+  every id: MeterId {
+    (every period: Period { @period_adds_up(id, period) })
+      // This goes for each later period too, so it's still true when one closes.
+      and every first_open: Period {
+        if first_open >= @calendar.first_open {
+          @billed(id, first_open) == @used_before(id, first_open)
+        }
+      }
+  }
+}
+
+pub proof fn new_state_adds_up() { claim State {}.adds_up() }
+
+spec fn State.period_adds_up(self, id: MeterId, period: Period) -> Bool {
+  total = @meters.row(id)?.totals.get(period)
+  (total?.usage else 0) == @records.sum(it => {
+    if it.meter == id and it.billed_in == period and it.period == period {
+      it.reading.quantity
+    } else {
+      0
+    }
+  })
+    and (total?.adjustments else 0) == @records.sum(it => {
+      if it.meter == id and it.billed_in == period and it.period != period {
+        it.reading.quantity
+      } else {
+        0
+      }
+    })
+}
+
+spec fn State.billed(self, id: MeterId, first_open: Period) -> Int {
+  if @meters.row(id) is some(meter) { meter.billed(first_open) } else { 0 }
+}
+
+// All that a meter's records say was used before a period, wherever it's billed.
+spec fn State.used_before(self, id: MeterId, period: Period) -> Int {
+  @records.sum(it => if it.meter == id and it.period < period { it.reading.quantity } else { 0 })
+}
+
+pub fn State.balance(self, id: MeterId) -> Balance? {
+  // A meter is billed for all that it used in closed periods, once, however late it said so.
+  claim if @adds_up() and result is some(balance) {
+    balance.lifetime_billed == @used_before(id, @calendar.first_open)
+  }
+
+  claim (result is none) == (@meters.row(id) is none)
+
+  (try @meters.get(id)).balance(@calendar.first_open)
 }
