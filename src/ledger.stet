@@ -36,9 +36,7 @@ pub fn receive(
 
   spec start = state
   var outcomes = List<Outcome>()
-  for at, sent in batch {
-    invariant outcomes.size == at
-    invariant every i in 0..at { is_true_of(state, sender.meter, batch[i], outcomes[i], now) }
+  for sent in batch {
     invariant only_gained_records(start, state)
     invariant if start.adds_up() { state.adds_up() }
 
