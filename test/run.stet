@@ -1,0 +1,118 @@
+// Takes the built server through a billing period at the largest sizes that it allows: full batches
+// of the longest records, until the meter's allowance runs out.
+import exec
+import json { Json }
+import settings
+import time
+import web
+
+data SentRecord is Json { id: Text, at: Moment, quantity: Int }
+data Upload is Json { records: List<SentRecord> }
+data Receipt is Json { outcome: Text }
+data Receipts is Json { results: List<Receipt> }
+data LoggedIn is Json { token: Text }
+data Issued is Json { key: Text }
+data Balance is Json { lifetime_billed: Int, closed_total: Int, pending_adjustments: Int }
+data Statement is Json { balance: Balance }
+
+const batches = 100
+const batch_size = 1_000
+const quantity = 1_000_000_000
+
+fn check(holds: Bool, what: Literal) {
+  if not holds { panic("this isn't so: {what}") }
+}
+
+// Starts the server, and waits until it says that it's ready.
+fn start(cutoff_hours: Int) -> exec.Child {
+  program = settings.program("PROGRAM") else panic("PROGRAM isn't set")
+  options = exec.Start {
+    output: :pipe,
+    error: :inherit,
+    overrides: exec.any_environment(),
+    env: [
+      exec.Variable { name: "OPERATOR_NAME", value: "olga" },
+      exec.Variable { name: "OPERATOR_PASSWORD", value: "olga password" },
+      exec.Variable { name: "CUTOFF_HOURS", value: "{cutoff_hours}" },
+    ],
+  }
+
+  :started(server) = exec.start(program, options) else panic("the server didn't start")
+  if Exec.stream(server, :output)?.next() is none { panic("the server didn't start") }
+  server
+}
+
+fn client(url: Url, token: Text) -> web.Client {
+  web.Client { site: web.site(url), auth: web.bearer_from_secret(copy token, url) }
+}
+
+fn batch(number: Int, at: Moment) -> Upload {
+  records = List.filled_by(batch_size, i => SentRecord {
+    id: (number * batch_size + i).zero_pad(64),
+    at,
+    quantity,
+  })
+
+  Upload { records }
+}
+
+fn send(meter: web.Client, upload: Upload, outcome: Str) {
+  results = meter.post_json<Receipts>("/usage", json.encode(upload)).results
+  check(
+    results.count(it => it.outcome == outcome) == batch_size,
+    "each record has the right outcome",
+  )
+}
+
+fn main() {
+  url = settings.url("URL") else panic("URL isn't set")
+  month_start = time.date(Clock.now()).year_month().first_day().start_of_day()
+  (last_month, long_ago) = (month_start - 1h, month_start - 24h * 100)
+
+  // Last month stays open for ten more days.
+  var server = start((Clock.now() - month_start).seconds() / 3_600 + 240)
+  login = `{"name":"olga","password":"olga password"}`
+  olga = client(url, web.Client { site: web.site(url) }.post_json<LoggedIn>("/login", login).token)
+  _ = olga.post("/meters", :json(`{"id":"m1","customer":"ann"}`))
+  meter = client(url, olga.post_json<Issued>("/meters/m1/key", `{}`).key)
+  for number in 0..batches by 2 {
+    send(meter, batch(number, last_month), "counted")
+    send(meter, batch(number + 1, long_ago), "deferred")
+  }
+
+  rotated = client(url, olga.post_json<Issued>("/meters/m1/key/rotate", `{}`).key)
+  over = rotated.send("/usage", web.Request {
+    method: "POST",
+    body: :json(json.encode(batch(0, last_month))),
+  })
+
+  check(over.status() == some(429), "a new key brings no new allowance")
+
+  // The records are really on the disk, and last month closes as the server starts.
+  _ = exec.stop(server, :kill, 0s)
+  server = start(0)
+  send(rotated, batch(0, last_month), "merged")
+  send(rotated, batch(batches, last_month), "deferred")
+
+  lines = olga.get("/periods/{time.date(last_month).year_month()}/invoice.csv")
+    .text()
+    .lines()
+    .map(it => copy it)
+  total = batches * batch_size * quantity
+  check(lines.size == 2 + batches / 2 * batch_size, "the invoice has a line for each adjustment")
+  check(
+    lines[1..].sum(it => it.split(',').get(4)?.to_int() else panic("a line has no quantity"))
+      == total,
+    "the invoice adds up",
+  )
+
+  pending = batch_size * quantity
+  expected = Balance {
+    lifetime_billed: total + pending,
+    closed_total: total,
+    pending_adjustments: pending,
+  }
+
+  check(olga.get_json<Statement>("/meters/m1").balance == expected, "the statement adds up")
+  check(exec.stop(server, :term, 10s) is :exited(0), "the server stops cleanly")
+}
