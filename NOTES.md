@@ -18,3 +18,16 @@
 4. My meter's lifetime billed usage equals its closed period totals plus its pending adjustments.
 5. An adjustment always lands in the earliest period that is still open.
 6. Only my meter's current key can add to my bill, only an operator can issue one, and only staff can read my usage.
+
+## Other rules that a user would notice
+
+- A record is late from the instant of the cutoff, by the server's clock when the record is saved.
+- A period's invoice can be downloaded only once it has closed. Until then the reply is 409.
+- Periods whose cutoffs passed before the server's first start are closed and have no invoice, so their records become adjustments.
+- An invoice has no line for a meter with no records billed in that period. A meter with only adjustments has a usage line of 0.
+- A batch has at most 1,000 records, and is saved whole or not at all. One malformed record gets the whole batch a 400.
+- A meter may send 100,000 records at once, and 100,000 more each day, counting resends. Past that it gets 429. A restart resets the allowance, and a new key doesn't.
+- A meter has at most one key. Rotating or withdrawing it stops the old one at once. Issuing fails if it has one, and rotating fails if it has none, so if the reply with a new key is lost, rotate.
+- An operator who logged in over ten minutes ago has to send `{"password": …}` to issue or rotate a key.
+- Operators are added only by the server's settings. One can remove any other member of staff, and the keys that they issued keep working.
+- A meter can't be removed, and records are kept for good.
