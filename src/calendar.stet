@@ -41,6 +41,8 @@ pub fn Calendar.open_by_clock(self, now: Moment) -> Period { period_of(now - @gr
 
 // Closes every period whose cutoff has come.
 pub fn Calendar.close_due(edit self, now: Moment) {
+  claim @grace == old @grace
+
   next = @open_by_clock(now)
   if next <= @first_open { return }
 
@@ -55,10 +57,14 @@ pub fn Calendar.close_due(edit self, now: Moment) {
   @schedule_cutoff()
 }
 
-// A new grace time moves the cutoffs of open periods, and never opens a closed one.
+// A new grace time moves the cutoffs of open periods, and never opens a closed one. This closes
+// only the periods that are due by both the old time and the new one.
 pub fn Calendar.set_grace(edit self, grace: Duration, now: Moment) {
-  @grace = grace
+  claim @grace == grace
+
+  @grace = max(@grace, grace)
   @close_due(now)
+  @grace = grace
   @schedule_cutoff()
 }
 

@@ -12,6 +12,7 @@ import server/saved_state
 import server/saved_state_disk
 import ./access
 import ./billing
+import ./calendar
 import ./console
 import ./explanations
 import ./invoices
@@ -21,6 +22,9 @@ import ./state { database }
 import ./uploads
 
 fn add_routes(edit router: http.Router<Text>) {
+  // No route or job moves a cutoff. Only CUTOFF_HOURS does, as the server starts.
+  claim never uses calendar.Calendar.set_grace
+
   staff.add_routes(edit router)
   console.add_routes(edit router)
   uploads.add_routes(edit router)

@@ -26,6 +26,9 @@ pub fn add_routes(edit router: http.Router<Text>) {
 pub fn set_grace(grace: Duration) {
   if database.state().calendar.is_set_to(grace) { return }
   database.change(rules.no_caller(), (state, tx) => state.calendar.set_grace(grace, tx.now))
+
+  // A change that shortens the grace time can't also close a period by it.
+  database.change(rules.no_caller(), (state, tx) => state.calendar.close_due(tx.now))
 }
 
 data PeriodView is Json {

@@ -36,3 +36,13 @@ test "CUTOFF_HOURS moves the cutoff of an open period" {
     expect olga.get("/periods").json_at("periods.0.is_closed") == "true"
   })
 }
+
+test "a longer CUTOFF_HOURS keeps a period open whose cutoff passed while the server was down" {
+  with_server(() => {
+    kill()
+    move_clock(48h)
+    start(["CUTOFF_HOURS=72"])
+    expect operator().get("/periods").json_at("periods")
+      == `[{"period":"2027-02","is_closed":false,"cutoff":"2027-03-04T00:00:00.000Z"}]`
+  })
+}

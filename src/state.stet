@@ -33,10 +33,16 @@ pub State is saved_state.Stored {
     kept_stays_closed = tx.keeps_rule("a closed period never opens again", stays_closed)
     proved require kept_stays_closed
 
-    closes_on_time =
-      first_open == before.calendar.first_open or first_open <= calendar.open_by_clock(tx.now)
+    // A change can't bring a cutoff forward for itself, by shortening the grace time.
+    closes_on_time = first_open == before.calendar.first_open
+      or first_open <= min(before.calendar.open_by_clock(tx.now), calendar.open_by_clock(tx.now))
     kept_closes_on_time = tx.keeps_rule("no period closes before its cutoff", closes_on_time)
     proved require kept_closes_on_time
+
+    // A job has no caller either, so main.stet also keeps `set_grace` away from those.
+    grace_stays = calendar.grace == before.calendar.grace or tx.user_id == ""
+    kept_grace_stays = tx.keeps_rule("no caller changes the grace time", grace_stays)
+    proved require kept_grace_stays
 
     meters_stay = meters.all_changes(before.meters, (_, was, now) => {
       was is none or now?.customer == was?.customer

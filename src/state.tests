@@ -23,12 +23,12 @@ fn add(edit state: State, id: RecordId, record: Record) {
 }
 
 // Returns the name of the rule that the edit breaks. March is the first open period before it.
-fn broken_rule(make_edit: fn(edit State)) -> Text? {
+fn broken_rule(make_edit: fn(edit State), when: Moment = now(), caller: Str = "") -> Text? {
   var before = State {}
   before.calendar.set_grace(48h, now())
   before.meters.insert("m1", Meter { customer: "ann" })
   add(edit before, "r0", new_record("2027-02", "2027-02"))
-  var after = copy before, tx = saved_state.fake_tx("", now())
+  var after = copy before, tx = saved_state.fake_tx(caller, when)
   make_edit(edit after)
   saved_state.run_rules(before, after, edit tx)
   "{try tx.broken_rule}"
@@ -39,6 +39,22 @@ test "periods close in order, at their cutoffs" {
     == "a closed period never opens again"
   expect broken_rule(state => state.calendar.close_due(at("2027-04-03T00:00:00Z")))
     == "no period closes before its cutoff"
+}
+
+test "a change can't close a period by shortening the grace time" {
+  ended = at("2027-04-01T00:00:00Z")
+  expect broken_rule(state => state.calendar.set_grace(0s, ended), ended) is none
+  broken = broken_rule(state => {
+    state.calendar.set_grace(0s, ended)
+    state.calendar.close_due(ended)
+  }, ended)
+
+  expect broken == "no period closes before its cutoff"
+}
+
+test "only the server's settings change the grace time" {
+  expect broken_rule(state => state.calendar.set_grace(each(0s, 72h), now()), caller: "olga")
+    == "no caller changes the grace time"
 }
 
 test "a meter stays with its customer" {
