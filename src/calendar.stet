@@ -34,6 +34,9 @@ pub Calendar is store.Tables
 
 pub fn Calendar.new() -> Calendar { Calendar {} }
 
+// This is false only until the server's first start sets the grace time.
+pub fn Calendar.has_started(self) -> Bool { @periods.has(@first_open) }
+
 pub fn Calendar.is_closed(self, period: Period) -> Bool { period < @first_open }
 
 // The earliest period whose cutoff is still to come.
@@ -47,9 +50,21 @@ pub fn Calendar.close_due(edit self, now: Moment) {
   if next <= @first_open { return }
 
   // A new server has nothing to invoice for the periods before its first start.
-  if @periods.has(@first_open) {
-    for period in @first_open.through(next) {
-      if period < next { @periods.put(period, :closed_at(now)) }
+  if @has_started() {
+    var due = @first_open
+    while due < next {
+      invariant @first_open <= due <= next and @periods.has_same_origin(old @periods)
+      invariant every period: Period {
+        @periods.row(period)
+          == if @first_open <= period < due {
+            some(:closed_at(now))
+          } else {
+            (old @periods).row(period)
+          }
+      }
+
+      @periods.put(due, :closed_at(now))
+      due = due.plus_months(1) else panic("a later period exists")
     }
   }
 
@@ -60,7 +75,7 @@ pub fn Calendar.close_due(edit self, now: Moment) {
 // A new grace time moves the cutoffs of open periods, and never opens a closed one. This closes
 // only the periods that are due by both the old time and the new one.
 pub fn Calendar.set_grace(edit self, grace: Duration, now: Moment) {
-  claim @grace == grace
+  claim @grace == grace and @has_started()
 
   @grace = max(@grace, grace)
   @close_due(now)
@@ -68,10 +83,27 @@ pub fn Calendar.set_grace(edit self, grace: Duration, now: Moment) {
   @schedule_cutoff()
 }
 
-pub fn Calendar.is_set_to(self, grace: Duration) -> Bool {
-  @periods.has(@first_open) and @grace == grace
-}
+pub fn Calendar.is_set_to(self, grace: Duration) -> Bool { @has_started() and @grace == grace }
 
 fn Calendar.schedule_cutoff(edit self) {
   @periods.put(@first_open, :open_until(cutoff_of(@first_open, @grace)))
+}
+
+// The rule on `periods`, for a change that's made at `now`. No row is removed, a closed period's
+// row is final, and every period that the change closes has one.
+pub fn Calendar.keeps_rows_of(self, before: Calendar, now: Moment) -> Bool {
+  is_carried_on = not before.has_started()
+    or @first_open == before.first_open
+    or @periods.get(before.first_open) == some(:closed_at(now))
+
+  is_carried_on and @periods.all_changes(before.periods, (period, _, status) => {
+    period >= before.first_open and match status {
+      some(:open_until(cutoff)) => period == @first_open and cutoff == cutoff_of(period, @grace)
+      some(:closed_at(moment)) => moment == now
+        and period < @first_open
+        and period.plus_months(1) is some(next)
+        and @periods.has(next)
+      none => false
+    }
+  })
 }

@@ -47,3 +47,35 @@ test "neither an earlier clock nor a longer grace time opens a closed period" {
   expect calendar.is_closed(month("2027-02"))
   expect calendar.periods.get(month("2027-03")) == :open_until(at("2027-04-11T00:00:00Z"))
 }
+
+// Whether the rule allows this edit, in a change that closes February and March. January had
+// closed.
+fn allows(make_edit: fn(edit Calendar)) -> Bool {
+  var before = started("2027-01-15T00:00:00Z")
+  before.close_due(at("2027-02-03T00:00:00Z"))
+  var after = copy before
+  now = at("2027-04-03T00:00:00Z")
+  after.close_due(now)
+  make_edit(edit after)
+  after.keeps_rows_of(before, now)
+}
+
+test "no period's row can be removed, left out or falsified" {
+  expect allows(_ => {})
+  period = month(each("2027-01", "2027-02", "2027-03", "2027-04"))
+  expect not allows(calendar => calendar.periods.remove(period))
+
+  wrong = at("2027-04-02T00:00:00Z")
+  status = each(Status.closed_at(wrong), Status.open_until(wrong))
+  expect not allows(calendar => calendar.periods.put(period, status))
+}
+
+test "a period can't close with its row left open" {
+  cutoff = at("2027-03-03T00:00:00Z")
+  expect not allows(calendar => calendar.periods.put(month("2027-02"), :open_until(cutoff)))
+}
+
+test "a period from before the first start can't be given a row" {
+  now = at("2027-04-03T00:00:00Z")
+  expect not allows(calendar => calendar.periods.put(month("2026-12"), :closed_at(now)))
+}

@@ -44,6 +44,11 @@ pub State is saved_state.Stored {
     kept_grace_stays = tx.keeps_rule("no caller changes the grace time", grace_stays)
     proved require kept_grace_stays
 
+    // A closed period's invoice is found by its row.
+    periods_stay = calendar.keeps_rows_of(before.calendar, tx.now)
+    kept_periods_stay = tx.keeps_rule("each period keeps a true row in the list", periods_stay)
+    proved require kept_periods_stay
+
     meters_stay = meters.all_changes(before.meters, (_, was, now) => {
       was is none or now?.customer == was?.customer
     })
@@ -88,6 +93,7 @@ pub State is saved_state.Stored {
 
     if not tx.skips_proof {
       proved require if before.adds_up() { after.adds_up() }
+      proved require if before.lists_billed_periods() { after.lists_billed_periods() }
     }
   }
 }
@@ -147,6 +153,28 @@ spec fn State.billed(self, id: MeterId, first_open: Period) -> Int {
 // All that a meter's records say was used before a period, wherever it's billed.
 spec fn State.used_before(self, id: MeterId, period: Period) -> Int {
   @records.sum(it => if it.meter == id and it.period < period { it.reading.quantity } else { 0 })
+}
+
+// No record is billed in a period that has closed without an invoice.
+spec fn State.lists_billed_periods(self) -> Bool {
+  @calendar.periods.row(@calendar.first_open) is not none and every key: (MeterId, RecordId) {
+    if @records.row(key) is some(record) and record.billed_in < @calendar.first_open {
+      @calendar.periods.row(record.billed_in) is some(:closed_at(_))
+    }
+  }
+}
+
+// The server's first start makes that so, and `State.rules` proves that each change keeps it so.
+pub fn first_start_lists_periods(
+  edit state: State,
+  grace: Duration,
+  now: Moment,
+) -> ProofOnly<Bool> {
+  claim result
+
+  state = State {}
+  state.calendar.set_grace(grace, now)
+  proof_only(state.lists_billed_periods())
 }
 
 pub fn State.balance(self, id: MeterId) -> Balance? {

@@ -57,6 +57,13 @@ test "only the server's settings change the grace time" {
     == "no caller changes the grace time"
 }
 
+test "a period's row says when it really closed" {
+  cutoff = at("2027-04-03T00:00:00Z")
+  expect broken_rule(state => state.calendar.close_due(cutoff), cutoff) is none
+  expect broken_rule(state => state.calendar.close_due(cutoff), cutoff + 1h)
+    == "each period keeps a true row in the list"
+}
+
 test "a meter stays with its customer" {
   rule = "a meter is never removed, or moved to another customer"
   expect broken_rule(state => state.meters.insert("m2", Meter { customer: "bo" })) is none
