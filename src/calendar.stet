@@ -11,6 +11,28 @@ fn cutoff_of(period: Period, grace: Duration) -> Moment {
   period.last_day().start_of_day() + 24h + grace
 }
 
+// A period has the times from midnight on its first day until midnight on the next month's.
+pub proof fn periods_are_months(moment: Moment, period: Period, next: Period) {
+  require period.months_until(next) == 1
+
+  claim (period_of(moment) >= next) == (moment >= next.first_day().start_of_day())
+
+  time.epoch_day_is_monotonic(time.date(moment), next.first_day())
+  time.date_round_trip_from_day(time.epoch_ms(moment).floor_div(86_400_000))
+  time.epoch_day_round_trip(next.first_day())
+}
+
+// The cutoff that staff are shown is the grace time after the month's end, and is the very instant
+// from which the clock says that the period is over.
+pub proof fn is_due_from_cutoff(calendar: Calendar, period: Period, next: Period, now: Moment) {
+  require period.months_until(next) == 1, 0s <= calendar.grace <= 24h * 366
+
+  claim cutoff_of(period, calendar.grace) == next.first_day().start_of_day() + calendar.grace
+  claim (period < calendar.open_by_clock(now)) == (now >= cutoff_of(period, calendar.grace))
+
+  periods_are_months(now - calendar.grace, period, next)
+}
+
 pub type Status = open_until(Moment) | closed_at(Moment)
 
 pub data StatusIndexes { cutoff: store.Due }
@@ -45,6 +67,7 @@ pub fn Calendar.open_by_clock(self, now: Moment) -> Period { period_of(now - @gr
 // Closes every period whose cutoff has come.
 pub fn Calendar.close_due(edit self, now: Moment) {
   claim @grace == old @grace
+  claim @first_open == max(old @first_open, @open_by_clock(now))
 
   next = @open_by_clock(now)
   if next <= @first_open { return }
@@ -75,7 +98,8 @@ pub fn Calendar.close_due(edit self, now: Moment) {
 // A new grace time moves the cutoffs of open periods, and never opens a closed one. This closes
 // only the periods that are due by both the old time and the new one.
 pub fn Calendar.set_grace(edit self, grace: Duration, now: Moment) {
-  claim @grace == grace and @has_started()
+  claim @grace == grace
+  claim @periods.row(@first_open) == some(:open_until(cutoff_of(@first_open, grace)))
 
   @grace = max(@grace, grace)
   @close_due(now)
