@@ -4,7 +4,7 @@ import json { Json }
 import ./calendar { Period, period_of }
 import ./names { MeterId, RecordId }
 import ./record { Quantity, Reading, Record, ResendKey, Resends, billing_period }
-import ./state { State, is_placed }
+import ./state { State, is_placed, keeps_resends }
 
 pub data Sender { meter: MeterId, key_id: Text }
 
@@ -31,12 +31,27 @@ pub fn receive(
   claim result.size == batch.size
   claim every i, sent in batch { is_true_of(state, sender.meter, sent, result[i], now) }
 
+  // Each resend is counted for staff to see, once for each time that it came.
+  claim every key: (MeterId, RecordId, ResendKey) {
+    times_resent(state, key)
+      == times_resent(old state, key) + range_list(0, batch.size)
+        .count(i => { is_resend_under(key, sender, batch[i], result[i]) })
+  }
+
   // The job that closes periods can run late, and a record mustn't slip in ahead of it.
   state.calendar.close_due(now)
 
   spec start = state
   var outcomes = List<Outcome>()
-  for sent in batch {
+  for done, sent in batch {
+    invariant outcomes.size == done
+    invariant every key: (MeterId, RecordId, ResendKey) {
+      times_resent(state, key)
+        == times_resent(start, key)
+          + range_list(0, done).count(i => { is_resend_under(key, sender, batch[i], outcomes[i]) })
+    }
+
+    invariant if start.marks_conflicts() { state.marks_conflicts() }
     invariant only_gained_records(start, state)
     invariant if start.adds_up() { state.adds_up() }
 
@@ -59,6 +74,12 @@ fn receive_one(edit state: State, sender: Sender, sent: SentRecord, now: Moment)
   claim is_true_of(state, sender.meter, sent, result, now)
   claim only_gained_records(old state, state)
   claim if (old state).adds_up() { state.adds_up() }
+  claim if (old state).marks_conflicts() { state.marks_conflicts() }
+  claim every key: (MeterId, RecordId, ResendKey) {
+    times_resent(state, key)
+      == times_resent(old state, key)
+        + if is_resend_under(key, sender, sent, result) { 1 } else { 0 }
+  }
 
   reading = Reading { at: sent.at, quantity: sent.quantity }
   if state.records.get((sender.meter, sent.id)) is some(first) {
@@ -110,12 +131,34 @@ spec fn is_true_of(
   }
 }
 
+spec fn times_resent(state: State, key: (MeterId, RecordId, ResendKey)) -> Int {
+  state.resends.row(key)?.times else 0
+}
+
+spec fn is_resend_under(
+  key: (MeterId, RecordId, ResendKey),
+  sender: Sender,
+  sent: SentRecord,
+  told: Outcome,
+) -> Bool {
+  (told is :merged | :conflict)
+    and key.0 == sender.meter
+    and key.1 == sent.id
+    and key.2.key_id == sender.key_id
+    and key.2.at == sent.at
+    and key.2.quantity == sent.quantity
+}
+
 // What `State.rules` needs to know of a batch, however many records it has.
 spec fn only_gained_records(before: State, after: State) -> Bool {
   first_open = before.calendar.first_open
   identical(after.calendar, before.calendar)
     and after.records.has_same_origin(before.records)
     and after.meters.has_same_origin(before.meters)
+    and after.resends.has_same_origin(before.resends)
+    and every key: (MeterId, RecordId, ResendKey) {
+      keeps_resends(before.resends.row(key), after.resends.row(key))
+    }
     and every key: (MeterId, RecordId) {
       match (before.records.row(key), after.records.row(key)) {
         (none, some(added)) => is_placed(key.0, added, first_open)

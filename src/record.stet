@@ -46,6 +46,12 @@ pub data ResendIndexes { conflicts: store.Index<Moment> }
 
 pub ResendIndexes is store.Indexes<(MeterId, RecordId, ResendKey), Resends> {
   fn add_keys(edit self, _key: (MeterId, RecordId, ResendKey), resends: Resends) {
+    claim if resends.is_conflict {
+      @conflicts.has(resends.first_at)
+    } else {
+      identical(self, old self)
+    }
+
     if resends.is_conflict { @conflicts.add(resends.first_at) }
   }
 }

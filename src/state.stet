@@ -25,8 +25,8 @@ pub State is saved_state.Stored {
   keeps_members = true
 
   fn rules(before: State, after: State, edit tx: Tx) {
-    // A new table won't compile until it's listed here. Nothing is billed from `resends`.
-    State { calendar, meters, records, resends: _ } = after
+    // A new table won't compile until it's listed here.
+    State { calendar, meters, records, resends } = after
     first_open = calendar.first_open
 
     stays_closed = first_open >= before.calendar.first_open
@@ -61,6 +61,10 @@ pub State is saved_state.Stored {
     kept_records_stay = tx.keeps_rule("a record is never changed or removed", records_stay)
     proved require kept_records_stay
 
+    resends_stay = resends.all_changes(before.resends, (_, was, now) => keeps_resends(was, now))
+    kept_resends_stay = tx.keeps_rule("a resend is never forgotten", resends_stay)
+    proved require kept_resends_stay
+
     is_up_to_date = first_open >= calendar.open_by_clock(tx.now)
     placed = records.all_changes(before.records, ((meter, _), _, now) => {
       if now is some(record) {
@@ -94,6 +98,7 @@ pub State is saved_state.Stored {
     if not tx.skips_proof {
       proved require if before.adds_up() { after.adds_up() }
       proved require if before.lists_billed_periods() { after.lists_billed_periods() }
+      proved require if before.marks_conflicts() { after.marks_conflicts() }
     }
   }
 }
@@ -102,6 +107,15 @@ pub fn is_placed(meter: MeterId, record: Record, first_open: Period) -> Bool {
   record.meter == meter
     and record.period == period_of(record.reading.at)
     and record.billed_in == if record.period >= first_open { record.period } else { first_open }
+}
+
+// A row of resends can only count more of them. Its first time is its place among the conflicts.
+pub fn keeps_resends(was: Resends?, now: Resends?) -> Bool {
+  earlier = was else return true
+  later = now else return false
+  later.times >= earlier.times
+    and later.first_at == earlier.first_at
+    and later.is_conflict == earlier.is_conflict
 }
 
 // Whether `other` has each total that `one` has for a closed period.
@@ -176,6 +190,19 @@ pub fn first_start_lists_periods(
   state.calendar.set_grace(grace, now)
   proof_only(state.lists_billed_periods())
 }
+
+// Each resend is of a stored record, and is marked as a conflict just if it differs from that.
+pub spec fn State.marks_conflicts(self) -> Bool {
+  every key: (MeterId, RecordId, ResendKey) {
+    if @resends.row(key) is some(resends) {
+      @records.row((key.0, key.1)) is some(first)
+        and resends.is_conflict
+          == (key.2.at != first.reading.at or key.2.quantity != first.reading.quantity)
+    }
+  }
+}
+
+pub proof fn new_state_marks_conflicts() { claim State {}.marks_conflicts() }
 
 pub fn State.balance(self, id: MeterId) -> Balance? {
   // A meter is billed for all that it used in closed periods, once, however late it said so.

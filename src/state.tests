@@ -17,6 +17,14 @@ fn new_record(period: Str, billed_in: Str) -> Record {
   }
 }
 
+fn conflict_key() -> (MeterId, RecordId, ResendKey) {
+  ("m1", "r0", ResendKey { key_id: "k1", at: now(), quantity: 6 })
+}
+
+fn conflict() -> Resends {
+  Resends { times: 2, first_at: now(), last_at: now(), is_conflict: true }
+}
+
 fn add(edit state: State, id: RecordId, record: Record) {
   state.records.put(("m1", id), record)
   expect state.meters.update("m1", meter => meter.add(record))
@@ -28,6 +36,7 @@ fn broken_rule(make_edit: fn(edit State), when: Moment = now(), caller: Str = ""
   before.calendar.set_grace(48h, now())
   before.meters.insert("m1", Meter { customer: "ann" })
   add(edit before, "r0", new_record("2027-02", "2027-02"))
+  before.resends.put(conflict_key(), conflict())
   var after = copy before, tx = saved_state.fake_tx(caller, when)
   make_edit(edit after)
   saved_state.run_rules(before, after, edit tx)
@@ -75,6 +84,20 @@ test "a record stays as it came" {
   rule = "a record is never changed or removed"
   expect broken_rule(state => state.records.remove(("m1", "r0"))) == rule
   expect broken_rule(state => add(edit state, "r0", new_record("2027-02", "2027-03"))) == rule
+}
+
+test "a conflict can't be removed, unmarked, moved or counted down" {
+  rule = "a resend is never forgotten"
+  again = Resends { ..conflict(), times: 3, last_at: now() + 1h }
+  expect broken_rule(state => state.resends.put(conflict_key(), again)) is none
+  expect broken_rule(state => state.resends.remove(conflict_key())) == rule
+
+  edited = each(
+    Resends { ..again, is_conflict: false },
+    Resends { ..again, first_at: now() + 1h },
+    Resends { ..again, times: 1 },
+  )
+  expect broken_rule(state => state.resends.put(conflict_key(), edited)) == rule
 }
 
 test "a record has only one place" {
