@@ -1,5 +1,7 @@
-import server/scenarios { wait }
-import ./scenes { february, install, january, move_clock_to, operator, rotate, upload, with_server }
+import server/scenarios { TestClient, power_loss, start, wait }
+import ./scenes {
+  Usage, february, install, january, move_clock_to, operator, rotate, upload, with_server,
+}
 
 with scenarios
 
@@ -68,5 +70,48 @@ test "a meter's list has only its own records" {
     expect listed.int_at("records.size") == 2 and listed.text_at("records.0.id") == "a"
     expect olga.get("/meters/m1/records/c").status() == 404
     expect olga.get("/meters/m2/records").status() == 404
+  })
+}
+
+// Reads one field of every item in a list, by pages of two.
+fn each_in_pages(by: TestClient, path: Str, list: Str, field: Str) -> List<Text> {
+  var found = List<Text>(), from = ""
+  loop {
+    page = by.get("{path}?limit=2&from={from}")
+    for i in 0..page.int_at("{list}.size") { found.push(page.text_at("{list}.{i}.{field}")) }
+    if page.json_at("next") == "null" { return found }
+    from = page.text_at("next")
+  }
+}
+
+test "no conflict is lost between pages, though they came together and barely differ" {
+  with_server(() => {
+    olga = operator()
+    meter = install(olga, "m1")
+    _ = upload(meter, [february("a")])
+    times = [
+      "0000-01-01T00:00:00.000Z",
+      "1969-12-31T23:59:59.999Z",
+      "2027-02-20T00:00:00.000001Z",
+      "2027-02-20T00:00:00.000002Z",
+      "9999-12-31T23:59:59.999Z",
+    ]
+
+    others = times.map(at => Usage { id: "a", at, quantity: 5 })
+    _ = upload(meter, [february("a")] + others)
+    power_loss()
+    start([])
+
+    expect each_in_pages(olga, "/conflicts", "conflicts", "at").sorted() == times.map(at => copy at)
+    expect each_in_pages(olga, "/meters/m1/records/a", "resends", "outcome")
+      == ["conflict", "conflict", "merged", "conflict", "conflict", "conflict"]
+  })
+}
+
+test "a meter's records are listed in pages" {
+  with_server(() => {
+    olga = operator()
+    _ = upload(install(olga, "m1"), [february("c"), january("a"), february("b")])
+    expect each_in_pages(olga, "/meters/m1/records", "records", "id") == ["a", "b", "c"]
   })
 }

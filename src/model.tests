@@ -1,7 +1,7 @@
 // Runs generated steps on the whole server and on a plain model, and compares them after each one.
 // The model is written from SPEC.md and README.md, and calls none of the server's code.
 import maps
-import server/scenarios { TestClient, kill, power_loss, start }
+import server/scenarios { Reply, TestClient, kill, power_loss, start }
 import ./scenes { Usage, install, invoice, operator, outcomes, rotate, upload, with_server }
 
 type Meter = m1 | m2
@@ -22,10 +22,12 @@ type Model {
   first_open: Int = 2,
   has_ended: Bool = true,
   records: Map<(Meter, Id), Billed> = Map(),
+  resends: List<Sent> = [],
 }
 
 fn Model.send(edit self, sent: Sent) -> Text {
   if @records.get((sent.meter, sent.id)) is some(first) {
+    @resends.push(sent)
     return if first.sent == sent { "merged" } else { "conflict" }
   }
 
@@ -62,6 +64,40 @@ fn Model.invoice_lines(self, month: Int) -> List<Text> {
   }
 
   lines
+}
+
+fn Model.is_conflict(self, resend: Sent) -> Bool {
+  @records[(resend.meter, resend.id)].sent != resend
+}
+
+fn Model.resend_lines(self, counts: fn(Sent) -> Bool) -> List<Text> {
+  lines = @resends.filter(counts).map(it => {
+    outcome = if @is_conflict(it) { "conflict" } else { "merged" }
+    "{it.meter.name} {it.id.name} {period(it.month)}-01T00:00:00.000Z {it.quantity} {outcome}"
+  })
+
+  lines.sorted()
+}
+
+// The resends in one of a reply's lists, with a line for each time that one came.
+fn resend_lines(reply: Reply, list: Str) -> List<Text> {
+  var lines = List<Text>()
+  for i in 0..reply.int_at("{list}.size") {
+    fields =
+      ["meter", "id", "at", "quantity", "outcome"].map(name => reply.text_at("{list}.{i}.{name}"))
+    lines.grow_by(reply.int_at("{list}.{i}.times"), fields[..].join(" "))
+  }
+
+  lines.sorted()
+}
+
+fn compare_resends(model: Model, staff: TestClient) {
+  expect resend_lines(staff.get("/conflicts"), "conflicts")
+    == model.resend_lines(it => model.is_conflict(it))
+  for (meter, id), _ in model.records {
+    expect resend_lines(staff.get("/meters/{meter.name}/records/{id.name}"), "resends")
+      == model.resend_lines(it => it.meter == meter and it.id == id)
+  }
 }
 
 fn compare(model: Model, staff: TestClient) {
@@ -124,5 +160,7 @@ test "the server agrees with a plain model" (steps: Steps) with scenarios {
 
       compare(model, olga)
     }
+
+    compare_resends(model, olga)
   })
 }
