@@ -31,6 +31,18 @@ pub fn receive(
   claim result.size == batch.size
   claim every i, sent in batch { is_true_of(state, sender.meter, sent, result[i], now) }
 
+  // A meter's outcomes come from its own records alone, and it can't touch another's.
+  claim every i, sent in batch {
+    result[i] == outcome_due(
+      first_reading(old state, sender.meter, sent.id, batch[..i], now),
+      sent,
+      state.calendar.first_open,
+      now,
+    )
+  }
+
+  claim leaves_others_alone(old state, state, sender.meter)
+
   // Each resend is counted for staff to see, once for each time that it came.
   claim every key: (MeterId, RecordId, ResendKey) {
     times_resent(state, key)
@@ -45,6 +57,21 @@ pub fn receive(
   var outcomes = List<Outcome>()
   for done, sent in batch {
     invariant outcomes.size == done
+    invariant leaves_others_alone(start, state, sender.meter)
+    invariant every id: RecordId {
+      state.records.row((sender.meter, id))?.reading
+        == first_reading(start, sender.meter, id, batch[..done], now)
+    }
+
+    invariant every i in 0..done {
+      outcomes[i] == outcome_due(
+        first_reading(start, sender.meter, batch[i].id, batch[..i], now),
+        batch[i],
+        start.calendar.first_open,
+        now,
+      )
+    }
+
     invariant every key: (MeterId, RecordId, ResendKey) {
       times_resent(state, key)
         == times_resent(start, key)
@@ -72,6 +99,13 @@ fn receive_one(edit state: State, sender: Sender, sent: SentRecord, now: Moment)
   }
 
   claim is_true_of(state, sender.meter, sent, result, now)
+  claim result == outcome_due(
+    (old state).records.row((sender.meter, sent.id))?.reading,
+    sent,
+    state.calendar.first_open,
+    now,
+  )
+  claim leaves_others_alone(old state, state, sender.meter)
   claim only_gained_records(old state, state)
   claim if (old state).adds_up() { state.adds_up() }
   claim if (old state).marks_conflicts() { state.marks_conflicts() }
@@ -129,6 +163,45 @@ spec fn is_true_of(
     :merged => is_same
     :conflict | :too_early => not is_same
   }
+}
+
+// The reading that stands for an id, once the `earlier` records of a batch have been taken in.
+spec fn first_reading(
+  state: State,
+  meter: MeterId,
+  id: RecordId,
+  earlier: [SentRecord],
+  now: Moment,
+) -> Reading? {
+  last = earlier.last() else return state.records.row((meter, id))?.reading
+  if first_reading(state, meter, id, earlier[..earlier.size - 1], now) is some(first) {
+    return first
+  }
+
+  if last.id != id or last.at > now + 24h { return none }
+  Reading { at: last.at, quantity: last.quantity }
+}
+
+spec fn outcome_due(first: Reading?, sent: SentRecord, first_open: Period, now: Moment) -> Outcome {
+  if first is some(reading) {
+    return if reading.at == sent.at and reading.quantity == sent.quantity {
+      :merged
+    } else {
+      :conflict
+    }
+  }
+
+  if sent.at > now + 24h { return :too_early }
+  if period_of(sent.at) < first_open { :deferred(first_open) } else { :counted(period_of(sent.at)) }
+}
+
+spec fn leaves_others_alone(before: State, after: State, meter: MeterId) -> Bool {
+  (every id: MeterId {
+    id == meter or identical(after.meters.row(id), before.meters.row(id))
+  })
+    and every key: (MeterId, RecordId) {
+      key.0 == meter or identical(after.records.row(key), before.records.row(key))
+    }
 }
 
 spec fn times_resent(state: State, key: (MeterId, RecordId, ResendKey)) -> Int {

@@ -17,6 +17,7 @@ import ./console
 import ./explanations
 import ./invoices
 import ./periods
+import ./privacy
 import ./staff
 import ./state { database }
 import ./uploads

@@ -6,8 +6,8 @@ import server/rules
 import server/verbs { Verbs }
 import ./access
 import ./calendar { Period }
-import ./ledger { Outcome, SentRecord }
-import ./state { database }
+import ./ledger { Outcome, Sender, SentRecord }
+import ./state { State, database }
 
 pub fn add_routes(edit router: http.Router<Text>) {
   options = http.Options { caller_kinds: access.meter_keys, max_body: 512 << 10 }
@@ -31,10 +31,20 @@ fn upload(caller: SignedIn<Text>, request: Request, sent: Upload) -> Response {
 
   // The records' own ids make a retry safe, and unlike an idempotency key they never expire.
   database.write(request, rules.caller(caller).ignore_idempotency_key(), (state, tx) => {
-    outcomes = ledger.receive(edit state, sender, sent.records, tx.now)
-    results = List.filled_by(outcomes.size, i => receipt(sent.records[i].id, outcomes[i]))
-    http.json_of(200, Receipts { results })
+    save(edit state, sender, sent.records, tx.now)
   })
+}
+
+// privacy.stet proves that this reply doesn't depend on other meters, so keep all that an upload
+// reads from the state in here.
+pub fn save(edit state: State, sender: Sender, batch: [SentRecord], now: Moment) -> Response {
+  outcomes = ledger.receive(edit state, sender, batch, now)
+  reply(batch, outcomes)
+}
+
+fn reply(batch: [SentRecord], outcomes: [Outcome]) -> Response {
+  results = List.filled_by(outcomes.size, i => receipt(batch[i].id, outcomes[i]))
+  http.json_of(200, Receipts { results })
 }
 
 fn receipt(id: Str, outcome: Outcome) -> Receipt {

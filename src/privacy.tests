@@ -1,0 +1,36 @@
+// The proof stops at `uploads.save`. These tests compare all that the whole server sends.
+import server/scenarios { anonymous }
+import server/two_worlds
+import ./scenes { Usage, february, install, january, march, operator, upload, with_server }
+
+with scenarios
+
+test "a meter can't tell what another meter has sent" {
+  set_time_limit(5m)
+  (customer, neighbor) = each(("ann", "m10"), ("bo", "m"))
+  two_worlds.run(with_server, worlds => {
+    olga = operator()
+    (mine, theirs) = (install(olga, "m1", "ann"), install(olga, neighbor, customer))
+    _ = upload(mine, [february("a")])
+    _ = worlds.secretly(owner: olga, outsiders: [mine, anonymous()], () => {
+      upload(theirs, [february("a", 6), february("b"), january("c"), march("d"), march("d", 7)])
+    })
+
+    // These share an id, a whole reading or nothing with the other meter's records.
+    future = Usage { id: "d", at: "2031-01-01T00:00:00Z", quantity: 1 }
+    for record in [
+      february("a"),
+      february("a", 6),
+      february("b"),
+      march("c"),
+      future,
+      january("e"),
+    ] {
+      expect upload(mine, [record]).status() == 200
+    }
+
+    scenes.pass_cutoff("2027-03-03T00:00:00Z")
+    expect upload(mine, [february("d"), february("b")]).status() == 200
+    expect upload(mine, [february("b", -1)]).status() == 400
+  })
+}
