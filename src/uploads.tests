@@ -1,5 +1,5 @@
 import tasks
-import server/scenarios { anonymous, move_clock, wait }
+import server/scenarios { TestClient, anonymous, move_clock, wait }
 import ./scenes { Usage, february, install, january, operator, outcomes, rotate, with_server }
 
 with scenarios
@@ -100,5 +100,50 @@ test "when copies of a record arrive together, one is counted" {
       () => tasks.map_index(3, _ => outcomes(scenes.upload(meter, [february("a")]))[0]),
     )
     expect seen.sorted() == ["counted", "merged", "merged"]
+  })
+}
+
+// Sends this many records, and returns the status. They're from the future, so none is stored.
+fn spend(meter: TestClient, count: Int) -> Int {
+  future = Usage { id: "a", at: "2031-01-01T00:00:00Z", quantity: 1 }
+  scenes.upload(meter, List.filled(count, future)).status()
+}
+
+test "each meter has its own allowance, which refills" {
+  set_time_limit(5m)
+  with_server(() => {
+    olga = operator()
+    (m1, m2) = (install(olga, "m1", "ann"), install(olga, "m2", "ann"))
+    for _ in 0..100 { expect spend(m1, 1_000) == 200 }
+    refused = scenes.upload(m1, List.filled(100, february("a")))
+
+    // 100 records take 86.4 s to earn, and the uploads above took about a second.
+    expect refused.status() == 429 and refused.header("retry-after") == "86"
+    expect olga.get("/meters/m1/records/a").status() == 404
+    expect spend(m2, 1_000) == 200
+
+    rotated = rotate(olga, "m1")
+    expect spend(rotated, 100) == 429
+
+    // A hundredth of a day earns one full batch, even if three come together.
+    wait(864s)
+    expect tasks.map_index(3, _ => spend(rotated, 1_000)).sorted() == [200, 429, 429]
+    expect spend(rotated, 100) == 429
+
+    // Two idle days earn no more than one does.
+    wait(48h)
+    for _ in 0..100 { expect spend(rotated, 1_000) == 200 }
+    expect spend(rotated, 100) == 429
+  })
+}
+
+test "resends use up the allowance too" {
+  set_time_limit(5m)
+  with_server(() => {
+    meter = install(operator(), "m1")
+    for _ in 0..99 { expect spend(meter, 1_000) == 200 }
+    resends = List.filled(1_000, february("a"))
+    expect scenes.upload(meter, resends).status() == 200
+    expect scenes.upload(meter, resends[..100]).status() == 429
   })
 }
