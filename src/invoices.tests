@@ -51,3 +51,32 @@ test "only a period that this service has closed has an invoice" {
     expect invoice(olga, "2027-02").size == 1
   })
 }
+
+test "an invoice of many pages has each line once, past a long run of meters with none" {
+  set_time_limit(5m)
+  with_server(() => {
+    olga = operator()
+    var usage = List<Text>(), adjustments = List<Text>()
+    busy = lines_per_read + 1
+    idle = 2 * lines_per_read + 1
+    for number in 0..=busy + idle {
+      id = "m{number.zero_pad(4)}"
+      if busy <= number < busy + idle {
+        expect scenes.register(olga, id, "idle").status() == 201
+        continue
+      }
+
+      // A meter's adjustments have the same time, and a page can end between two of them.
+      records = [february("a", number), january("b", number + 1), january("c", 0), january("d", 2)]
+      expect upload(install(olga, id, "c{number}"), records).status() == 200
+      usage.push("2027-02,usage,c{number},{id},{number},2027-02,,")
+      for late in records[1..] {
+        used = "2027-01,{late.id},2027-01-20T00:00:00.000Z"
+        adjustments.push("2027-02,adjustment,c{number},{id},{late.quantity},{used}")
+      }
+    }
+
+    pass_cutoff("2027-03-03T00:00:00Z")
+    expect invoice(olga, "2027-02")[1..] == usage + adjustments
+  })
+}
