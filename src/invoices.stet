@@ -3,25 +3,23 @@ import csv
 import error
 import server/http { Request }
 import server/sheets
-import server/store
 import server/verbs { Verbs }
 import ./access { Reader }
 import ./calendar { Period }
-import ./state { State, database }
+import ./invoice_pages { AdjustmentLine, Mismatch, Place, UsageLine, read_page }
+import ./state { database }
 
 pub fn add_routes(edit router: http.Router<Text>) {
   router.stream("GET /periods/:period/invoice.csv", download)
 }
 
-type Line = List<Text>
+type Row = List<Text>
 
-const header: Line = [
+const header: Row = [
   "period", "kind", "customer", "meter", "quantity", "usage_period", "record", "used_at",
 ]
 
-const lines_per_read = 1_000
-
-type Section = usage | adjustments
+const rows_per_read = 1_000
 
 // An invoice may have millions of lines, so it's read and sent a page at a time. The pages agree
 // with each other because nothing in a closed period changes.
@@ -40,35 +38,29 @@ fn download(_: Reader, edit out: http.Stream, request: Request, period: Period) 
     // only texts from outside are Names.
     var sheet = csv.Writer.for_programs(',')
     sheet.write_row(header)
-    for section in Section.all {
-      var cursor = ""
-      loop {
-        page = database.read(request, state => match section {
-          :usage => usage_lines(state, period, cursor)
-          :adjustments => adjustment_lines(state, period, cursor)
-        })
-
-        for line in page.items { sheet.write_row(line) }
-        to.add(sheet.take_text())
-        cursor = page.next else break
+    var place = Place {}
+    loop {
+      page = database.read(
+        request,
+        state => read_page(state, period, place, rows_per_read),
+      ) catch Mismatch(why) {
+        // This cuts the download short, which is better than billing from it.
+        fail error.other("the adjustments of {period} are wrong: {why.name}")
       }
+
+      for line in page.usage { sheet.write_row(usage_row(period, line)) }
+      for line in page.adjustments { sheet.write_row(adjustment_row(period, line)) }
+      to.add(sheet.take_text())
+      place = page.next else break
     }
   })
 }
 
-fn usage_lines(state: State, period: Period, cursor: Str) -> store.Page<Line> {
-  state.meters.all().page<Line>(cursor, lines_per_read, (id, meter) => {
-    total = try meter.totals.get(period)
-    ["{period}", "usage", meter.customer, id, "{total.usage}", "{period}", "", ""]
-  })
+fn usage_row(period: Period, line: UsageLine) -> Row {
+  ["{period}", "usage", line.customer, line.meter, "{line.total.usage}", "{period}", "", ""]
 }
 
-fn adjustment_lines(state: State, period: Period, cursor: Str) -> store.Page<Line> {
-  rows = state.records.all_by(it => it.adjustments).under(period)
-  rows.page<Line>(cursor, lines_per_read, ((meter, id), record) => {
-    customer =
-      state.meters.read(meter, it => copy it.customer) else panic("a meter is never removed")
-    (quantity, at) = (record.reading.quantity, record.reading.at)
-    ["{period}", "adjustment", customer, meter, "{quantity}", "{record.period}", id, "{at}"]
-  })
+fn adjustment_row(period: Period, line: AdjustmentLine) -> Row {
+  AdjustmentLine { meter, customer, id, reading, used_in } = line
+  ["{period}", "adjustment", customer, meter, "{reading.quantity}", "{used_in}", id, "{reading.at}"]
 }

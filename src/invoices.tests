@@ -57,8 +57,8 @@ test "an invoice of many pages has each line once, past a long run of meters wit
   with_server(() => {
     olga = operator()
     var usage = List<Text>(), adjustments = List<Text>()
-    busy = lines_per_read + 1
-    idle = 2 * lines_per_read + 1
+    busy = rows_per_read + 1
+    idle = 2 * rows_per_read + 1
     for number in 0..=busy + idle {
       id = "m{number.zero_pad(4)}"
       if busy <= number < busy + idle {
