@@ -51,10 +51,42 @@ fn usage_page(
   unlisted: Int,
   size: PageSize,
 ) -> Page {
+  claim result.adjustments.is_empty() and are_true_usage(result.usage, state, period)
+  claim result.next is some(next)
+    and next.unlisted == unlisted + result.usage.sum(it => it.total.adjustments)
+    and match next.section {
+      :usage(last) =>
+        last is some(id) and follows(id, after) and result.usage.all(it => it.meter <= id)
+      :adjustments(_, last) => last is none
+    }
+
+  // It has a line for just those meters from `after` to the next page that have a total.
+  claim every line in result.usage { follows(line.meter, after) }
+  claim every id: MeterId {
+    if follows(id, after) and is_read(id, result.next) and state.total(id, period) is not none {
+      result.usage.any(it => it.meter == id)
+    }
+  }
+
   rows = state.meters.all().after(after).limit(size).to_list()
-  usage = rows.filter_map(((id, meter)) => {
-    UsageLine { meter: id, customer: meter.customer, total: try meter.totals.get(period) }
-  })
+  prove every j in 0..rows.size {
+    follows(rows[j].0, after) and every i in 0..j { rows[i].0 < rows[j].0 }
+  }
+
+  var usage = List<UsageLine>()
+  for done, (id, meter) in rows {
+    invariant are_true_usage(usage, state, period)
+    invariant every line in usage {
+      follows(line.meter, after) and done > 0 and line.meter <= rows[done - 1].0
+    }
+
+    invariant every i in 0..done {
+      if rows[i].1.totals.has(period) { usage.any(it => it.meter == rows[i].0) }
+    }
+
+    total = meter.totals.get(period) else continue
+    usage.push(UsageLine { meter: id, customer: meter.customer, total })
+  }
 
   section: Section = if rows.size < size {
     :adjustments("", none)
@@ -77,17 +109,41 @@ fn adjustment_page(
   unlisted: Int,
   size: PageSize,
 ) -> Page {
+  claim if succeeds {
+    result.usage.is_empty()
+      and are_true_adjustments(result.adjustments, state, period)
+      and result.adjustments.all(it => follows(it.position(), after))
+  }
+
+  claim if succeeds {
+    listed = result.adjustments.sum(it => it.reading.quantity)
+    match result.next {
+      some(next) => next.unlisted == unlisted - listed
+        and next.section is :adjustments(_, last)
+        and last
+          == if result.adjustments.last() is some(line) { some(line.position()) } else { after }
+      none => unlisted == listed
+    }
+  }
+
   rows = state.records.all_by(it => it.adjustments).under(period)
   page = rows.page<AdjustmentLine>(cursor, size, ((meter, id), record) => {
     if record.billed_in != period or not record.is_adjustment() { fail Mismatch.stray_record }
-
-    customer =
-      state.meters.read(meter, it => copy it.customer) else panic("a meter is never removed")
+    customer = state.meters.read(meter, it => copy it.customer) else fail Mismatch.stray_record
     AdjustmentLine { meter, customer, id, reading: record.reading, used_in: record.period }
   })
 
+  prove every line in page.items { state.customer(line.meter) == line.customer }
+
   var last = after, left = unlisted
-  for line in page.items {
+  for done, line in page.items {
+    invariant left == unlisted - page.items[..done].sum(it => it.reading.quantity)
+    invariant last == if done == 0 { after } else { some(page.items[done - 1].position()) }
+    invariant every j in 0..done {
+      follows(page.items[j].position(), after)
+        and every i in 0..j { page.items[i].position() < page.items[j].position() }
+    }
+
     if last is some(previous) and line.position() <= previous {
       fail Mismatch.repeated_or_out_of_order
     }
@@ -99,4 +155,38 @@ fn adjustment_page(
   if page.next is none and left != 0 { fail Mismatch.wrong_sum }
   next = page.next.map(rest => Place { section: :adjustments(rest, last), unlisted: left })
   Page { adjustments: page.items, next }
+}
+
+pub spec fn follows<K: Exact + Ordered>(key: K, after: K?) -> Bool {
+  if after is some(last) { last < key } else { true }
+}
+
+// Whether the pages before `place` have been through this meter.
+pub spec fn is_read(id: MeterId, place: Place?) -> Bool {
+  if place?.section is some(:usage(after)) { not follows(id, after) } else { true }
+}
+
+// Each line has its meter's customer and total, and no meter has two.
+pub spec fn are_true_usage(lines: [UsageLine], state: State, period: Period) -> Bool {
+  (every line in lines {
+    state.total(line.meter, period) == line.total and state.customer(line.meter) == line.customer
+  })
+    and every j in 0..lines.size {
+      every i in 0..j { lines[i].meter < lines[j].meter }
+    }
+}
+
+// Each line is a stored record that's an adjustment in this period, and no record has two.
+pub spec fn are_true_adjustments(lines: [AdjustmentLine], state: State, period: Period) -> Bool {
+  (every line in lines {
+    state.records.row((line.meter, line.id)) is some(record)
+      and record.billed_in == period
+      and record.period < period
+      and line.reading == record.reading
+      and line.used_in == record.period
+      and state.customer(line.meter) == line.customer
+  })
+    and every j in 0..lines.size {
+      every i in 0..j { lines[i].position() < lines[j].position() }
+    }
 }

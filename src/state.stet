@@ -2,8 +2,8 @@
 import server/saved_state { Tx }
 import server/store
 import ./calendar { Calendar, Period, period_of }
-import ./meter { Balance, Meter }
-import ./names { MeterId, RecordId }
+import ./meter { Balance, Meter, Total }
+import ./names { CustomerId, MeterId, RecordId }
 import ./record { Record, RecordIndexes, ResendIndexes, ResendKey, Resends }
 
 pub type State {
@@ -143,7 +143,7 @@ pub spec fn State.adds_up(self) -> Bool {
 pub proof fn new_state_adds_up() { claim State {}.adds_up() }
 
 spec fn State.period_adds_up(self, id: MeterId, period: Period) -> Bool {
-  total = @meters.row(id)?.totals.get(period)
+  total = @total(id, period)
   (total?.usage else 0) == @records.sum(it => {
     if it.meter == id and it.billed_in == period and it.period == period {
       it.reading.quantity
@@ -203,6 +203,12 @@ pub spec fn State.marks_conflicts(self) -> Bool {
 }
 
 pub proof fn new_state_marks_conflicts() { claim State {}.marks_conflicts() }
+
+pub spec fn State.total(self, id: MeterId, period: Period) -> Total? {
+  @meters.row(id)?.totals.get(period)
+}
+
+pub spec fn State.customer(self, id: MeterId) -> CustomerId? { @meters.row(id)?.customer }
 
 pub fn State.balance(self, id: MeterId) -> Balance? {
   // A meter is billed for all that it used in closed periods, once, however late it said so.
