@@ -36,6 +36,8 @@ pub type PageSize = Int where 1 <= it
 pub type Mismatch = stray_record | repeated_or_out_of_order | wrong_sum
 
 pub fn read_page(state: State, period: Period, place: Place, size: PageSize) -> Page {
+  claim if succeeds { is_page_at(result, state, period, place) }
+
   match place.section {
     :usage(after) => usage_page(state, period, after, place.unlisted, size)
     :adjustments(cursor, after) =>
@@ -51,22 +53,8 @@ fn usage_page(
   unlisted: Int,
   size: PageSize,
 ) -> Page {
-  claim result.adjustments.is_empty() and are_true_usage(result.usage, state, period)
-  claim result.next is some(next)
-    and next.unlisted == unlisted + result.usage.sum(it => it.total.adjustments)
-    and match next.section {
-      :usage(last) =>
-        last is some(id) and follows(id, after) and result.usage.all(it => it.meter <= id)
-      :adjustments(_, last) => last is none
-    }
-
-  // It has a line for just those meters from `after` to the next page that have a total.
-  claim every line in result.usage { follows(line.meter, after) }
-  claim every id: MeterId {
-    if follows(id, after) and is_read(id, result.next) and state.total(id, period) is not none {
-      result.usage.any(it => it.meter == id)
-    }
-  }
+  claim are_true_usage(result.usage, state, period)
+  claim is_usage_page(result, state, period, after, unlisted)
 
   rows = state.meters.all().after(after).limit(size).to_list()
   prove every j in 0..rows.size {
@@ -109,22 +97,8 @@ fn adjustment_page(
   unlisted: Int,
   size: PageSize,
 ) -> Page {
-  claim if succeeds {
-    result.usage.is_empty()
-      and are_true_adjustments(result.adjustments, state, period)
-      and result.adjustments.all(it => follows(it.position(), after))
-  }
-
-  claim if succeeds {
-    listed = result.adjustments.sum(it => it.reading.quantity)
-    match result.next {
-      some(next) => next.unlisted == unlisted - listed
-        and next.section is :adjustments(_, last)
-        and last
-          == if result.adjustments.last() is some(line) { some(line.position()) } else { after }
-      none => unlisted == listed
-    }
-  }
+  claim if succeeds { are_true_adjustments(result.adjustments, state, period) }
+  claim if succeeds { is_adjustment_page(result, after, unlisted) }
 
   rows = state.records.all_by(it => it.adjustments).under(period)
   page = rows.page<AdjustmentLine>(cursor, size, ((meter, id), record) => {
@@ -155,6 +129,50 @@ fn adjustment_page(
   if page.next is none and left != 0 { fail Mismatch.wrong_sum }
   next = page.next.map(rest => Place { section: :adjustments(rest, last), unlisted: left })
   Page { adjustments: page.items, next }
+}
+
+pub spec fn is_page_at(page: Page, state: State, period: Period, place: Place) -> Bool {
+  are_true_usage(page.usage, state, period)
+    and are_true_adjustments(page.adjustments, state, period)
+    and match place.section {
+      :usage(after) => is_usage_page(page, state, period, after, place.unlisted)
+      :adjustments(_, after) => is_adjustment_page(page, after, place.unlisted)
+    }
+}
+
+// It has a line for just those meters from `after` to the next page that have a total.
+spec fn is_usage_page(
+  page: Page,
+  state: State,
+  period: Period,
+  after: MeterId?,
+  unlisted: Int,
+) -> Bool {
+  next = page.next else return false
+  page.adjustments.is_empty()
+    and next.unlisted == unlisted + page.usage.sum(it => it.total.adjustments)
+    and (every line in page.usage { follows(line.meter, after) and is_read(line.meter, next) })
+    and (every id: MeterId {
+      if follows(id, after) and is_read(id, next) and state.total(id, period) is not none {
+        page.usage.any(it => it.meter == id)
+      }
+    })
+    and match next.section {
+      :usage(last) => last is some(id) and follows(id, after)
+      :adjustments(_, last) => last is none
+    }
+}
+
+// Its lines come after those before it, and the last page leaves nothing unlisted.
+spec fn is_adjustment_page(page: Page, after: Position?, unlisted: Int) -> Bool {
+  page.usage.is_empty()
+    and (every line in page.adjustments { follows(line.position(), after) })
+    and (page.next?.unlisted else 0) == unlisted - page.adjustments.sum(it => it.reading.quantity)
+    and if page.next is some(next) {
+      next.section is :adjustments(_, last)
+        and last
+          == if page.adjustments.last() is some(line) { some(line.position()) } else { after }
+    }
 }
 
 pub spec fn follows<K: Exact + Ordered>(key: K, after: K?) -> Bool {

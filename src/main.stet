@@ -15,6 +15,7 @@ import ./billing
 import ./calendar
 import ./console
 import ./explanations
+import ./invoice_proof
 import ./invoices
 import ./periods
 import ./privacy

@@ -99,6 +99,9 @@ pub State is saved_state.Stored {
       proved require if before.adds_up() { after.adds_up() }
       proved require if before.lists_billed_periods() { after.lists_billed_periods() }
       proved require if before.marks_conflicts() { after.marks_conflicts() }
+      proved require every period: Period {
+        if before.calendar.is_closed(period) { after.bills_the_same_as(before, period) }
+      }
     }
   }
 }
@@ -129,7 +132,7 @@ fn keeps_closed_totals(one: Meter?, other: Meter?, first_open: Period) -> Bool {
 // Every total is the sum of the stored records that belong in it. A new server starts out that way,
 // and `State.rules` proves that each change keeps it so.
 pub spec fn State.adds_up(self) -> Bool {
-  every id: MeterId {
+  @records_have_meters() and every id: MeterId {
     (every period: Period { @period_adds_up(id, period) })
       // This goes for each later period too, so it's still true when one closes.
       and every first_open: Period {
@@ -141,6 +144,14 @@ pub spec fn State.adds_up(self) -> Bool {
 }
 
 pub proof fn new_state_adds_up() { claim State {}.adds_up() }
+
+pub spec fn State.records_have_meters(self) -> Bool {
+  every key: (MeterId, RecordId) {
+    if @records.row(key) is some(record) {
+      record.meter == key.0 and @meters.row(key.0) is not none
+    }
+  }
+}
 
 spec fn State.period_adds_up(self, id: MeterId, period: Period) -> Bool {
   total = @total(id, period)
@@ -209,6 +220,28 @@ pub spec fn State.total(self, id: MeterId, period: Period) -> Total? {
 }
 
 pub spec fn State.customer(self, id: MeterId) -> CustomerId? { @meters.row(id)?.customer }
+
+// Whether nothing that's in a period's invoice has changed since `earlier`.
+pub spec fn State.bills_the_same_as(self, earlier: State, period: Period) -> Bool {
+  (every id: MeterId {
+    @total(id, period) == earlier.total(id, period)
+      and (earlier.customer(id) is none or @customer(id) == earlier.customer(id))
+  })
+    and every key: (MeterId, RecordId) {
+      match (earlier.records.row(key), @records.row(key)) {
+        (some(was), now) => now == was
+        (none, some(added)) => added.billed_in != period
+        (none, none) => true
+      }
+    }
+}
+
+// `State.rules` proves that of one change to a state whose period has closed, so it's true of many.
+pub proof fn closed_bills_stay(first: State, second: State, third: State, period: Period) {
+  require second.bills_the_same_as(first, period), third.bills_the_same_as(second, period)
+
+  claim third.bills_the_same_as(first, period)
+}
 
 pub fn State.balance(self, id: MeterId) -> Balance? {
   // A meter is billed for all that it used in closed periods, once, however late it said so.
