@@ -5,7 +5,7 @@ import ./invoice_pages {
   AdjustmentLine, Page, PageSize, Place, is_page_at, UsageLine, are_true_adjustments,
   are_true_usage, follows, is_read, read_page,
 }
-import ./names { MeterId }
+import ./names { MeterId, RecordId }
 import ./state { State }
 
 // Reads the pages as `invoices.download` does, each from the next of the `later` states. If it gets
@@ -35,9 +35,15 @@ pub fn pages_make_the_invoice(
 
     usage.extend(page.usage)
     adjustments.extend(page.adjustments)
-    place = page.next else return proof_only(
-      if is_frozen { is_right_so_far(closed, period, usage, adjustments, none) }
-    )
+    place = page.next else {
+      _ = strike_out(closed, period, usage, adjustments)
+      return proof_only(
+        if is_frozen {
+          is_right_so_far(closed, period, usage, adjustments, none)
+            and has_every_adjustment(adjustments, closed, period)
+        }
+      )
+    }
   }
 
   proof_only(true)
@@ -108,4 +114,138 @@ proof fn add_page(
     (usage + page.usage).any(it => it.meter == id)
       == (is_read(id, page.next) and state.total(id, period) is not none)
   }
+}
+
+// An adjustment of 0 bills nothing, so no sum would show that it was missing.
+spec fn has_every_adjustment(lines: [AdjustmentLine], state: State, period: Period) -> Bool {
+  every key: (MeterId, RecordId) {
+    if state.records.row(key) is some(record)
+        and record.billed_in == period
+        and record.period != period
+        and record.reading.quantity > 0 {
+      lines.any(it => it.meter == key.0 and it.id == key.1)
+    }
+  }
+}
+
+// Removes each line's row from a copy of the state. No total is left then, and the lines add up to
+// the totals, so no adjustment is left either.
+fn strike_out(
+  closed: State,
+  period: Period,
+  usage: [UsageLine],
+  adjustments: [AdjustmentLine],
+) -> State {
+  claim if closed.adds_up() and is_right_so_far(closed, period, usage, adjustments, none) {
+    has_every_adjustment(adjustments, closed, period)
+  }
+
+  var rest = copy closed
+  strike_records(edit rest, period, adjustments)
+  strike_meters(edit rest, period, usage)
+  prove if closed.adds_up() and is_right_so_far(closed, period, usage, adjustments, none) {
+    has_no_totals(rest, period)
+  }
+
+  strike_idle_meters(edit rest, period)
+  prove if closed.adds_up() and is_right_so_far(closed, period, usage, adjustments, none) {
+    rest.adjustments_in_totals(period) == 0
+  }
+
+  prove if closed.adds_up() and is_right_so_far(closed, period, usage, adjustments, none) {
+    rest.adjustments_in_records(period) == 0
+  }
+
+  prove every key: (MeterId, RecordId) {
+    if rest.records.row(key) is some(record)
+        and record.billed_in == period
+        and record.period != period {
+      record.reading.quantity <= rest.adjustments_in_records(period)
+    }
+  }
+
+  rest
+}
+
+fn strike_meters(edit state: State, period: Period, lines: [UsageLine]) {
+  claim identical(state.records, old state.records)
+  claim if are_true_usage(lines, old state, period) {
+    state.adjustments_in_totals(period)
+      == (old state).adjustments_in_totals(period) - lines.sum(it => it.total.adjustments)
+  }
+
+  claim every id: MeterId {
+    identical(
+      state.meters.row(id),
+      if lines.any(it => it.meter == id) { none } else { (old state).meters.row(id) },
+    )
+  }
+
+  for done, line in lines {
+    invariant every id: MeterId {
+      identical(
+        state.meters.row(id),
+        if lines[..done].any(it => it.meter == id) { none } else { (old state).meters.row(id) },
+      )
+    }
+
+    invariant if are_true_usage(lines, old state, period) {
+      state.adjustments_in_totals(period)
+        == (old state).adjustments_in_totals(period) - lines[..done].sum(it => it.total.adjustments)
+    }
+
+    state.meters.remove(line.meter)
+  }
+}
+
+fn strike_records(edit state: State, period: Period, lines: [AdjustmentLine]) {
+  claim identical(state.meters, old state.meters)
+  claim if are_true_adjustments(lines, old state, period) {
+    state.adjustments_in_records(period)
+      == (old state).adjustments_in_records(period) - lines.sum(it => it.reading.quantity)
+  }
+
+  claim every key: (MeterId, RecordId) {
+    lines.any(it => it.meter == key.0 and it.id == key.1)
+      or identical(state.records.row(key), (old state).records.row(key))
+  }
+
+  for done, line in lines {
+    invariant every key: (MeterId, RecordId) {
+      lines[..done].any(it => it.meter == key.0 and it.id == key.1)
+        or identical(state.records.row(key), (old state).records.row(key))
+    }
+
+    invariant if are_true_adjustments(lines, old state, period) {
+      state.adjustments_in_records(period)
+        == (old state).adjustments_in_records(period) - lines[..done].sum(it => it.reading.quantity)
+    }
+
+    state.records.remove((line.meter, line.id))
+  }
+}
+
+// A proof only knows that a sum is 0 once its table is empty.
+fn strike_idle_meters(edit state: State, period: Period) {
+  claim identical(state.records, old state.records)
+  claim state.adjustments_in_totals(period) == 0
+  claim if has_no_totals(old state, period) { (old state).adjustments_in_totals(period) == 0 }
+
+  ids = state.meters.keys_in(:all)
+  for done, id in ids {
+    invariant state.meters.count_in(:all) == ids.size - done
+    invariant every i in done..ids.size {
+      identical(state.meters.row(ids[i]), (old state).meters.row(ids[i]))
+    }
+
+    invariant if has_no_totals(old state, period) {
+      state.adjustments_in_totals(period) == (old state).adjustments_in_totals(period)
+    }
+
+    state.meters.remove(id)
+  }
+}
+
+spec fn has_no_totals(state: State, period: Period) -> Bool {
+  every id: MeterId { state.total(id, period) is none }
 }

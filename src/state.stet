@@ -132,15 +132,19 @@ fn keeps_closed_totals(one: Meter?, other: Meter?, first_open: Period) -> Bool {
 // Every total is the sum of the stored records that belong in it. A new server starts out that way,
 // and `State.rules` proves that each change keeps it so.
 pub spec fn State.adds_up(self) -> Bool {
-  @records_have_meters() and every id: MeterId {
-    (every period: Period { @period_adds_up(id, period) })
-      // This goes for each later period too, so it's still true when one closes.
-      and every first_open: Period {
-        if first_open >= @calendar.first_open {
-          @billed(id, first_open) == @used_before(id, first_open)
+  @records_have_meters()
+    and (every period: Period {
+      @adjustments_in_totals(period) == @adjustments_in_records(period)
+    })
+    and every id: MeterId {
+      (every period: Period { @period_adds_up(id, period) })
+        // This goes for each later period too, so it's still true when one closes.
+        and every first_open: Period {
+          if first_open >= @calendar.first_open {
+            @billed(id, first_open) == @used_before(id, first_open)
+          }
         }
-      }
-  }
+    }
 }
 
 pub proof fn new_state_adds_up() { claim State {}.adds_up() }
@@ -151,6 +155,18 @@ pub spec fn State.records_have_meters(self) -> Bool {
       record.meter == key.0 and @meters.row(key.0) is not none
     }
   }
+}
+
+pub spec fn State.adjustments_in_totals(self, period: Period) -> Int {
+  @meters.sum(it => it.totals.get(period)?.adjustments else 0)
+}
+
+pub spec fn State.adjustments_in_records(self, period: Period) -> Int {
+  @records.sum(it => if it.billed_in == period and it.period != period {
+    it.reading.quantity
+  } else {
+    0
+  })
 }
 
 spec fn State.period_adds_up(self, id: MeterId, period: Period) -> Bool {
