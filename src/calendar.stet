@@ -16,10 +16,6 @@ pub proof fn periods_are_months(moment: Moment, period: Period, next: Period) {
   require period.months_until(next) == 1
 
   claim (period_of(moment) >= next) == (moment >= next.first_day().start_of_day())
-
-  time.epoch_day_is_monotonic(time.date(moment), next.first_day())
-  time.date_round_trip_from_day(time.epoch_ms(moment).floor_div(86_400_000))
-  time.epoch_day_round_trip(next.first_day())
 }
 
 // The cutoff that staff are shown is the grace time after the month's end, and is the very instant
@@ -29,8 +25,6 @@ pub proof fn is_due_from_cutoff(calendar: Calendar, period: Period, next: Period
 
   claim cutoff_of(period, calendar.grace) == next.first_day().start_of_day() + calendar.grace
   claim (period < calendar.open_by_clock(now)) == (now >= cutoff_of(period, calendar.grace))
-
-  periods_are_months(now - calendar.grace, period, next)
 }
 
 pub type Status = open_until(Moment) | closed_at(Moment)

@@ -107,8 +107,6 @@ fn adjustment_page(
     AdjustmentLine { meter, customer, id, reading: record.reading, used_in: record.period }
   })
 
-  prove every line in page.items { state.customer(line.meter) == line.customer }
-
   var last = after, left = unlisted
   for done, line in page.items {
     invariant left == unlisted - page.items[..done].sum(it => it.reading.quantity)

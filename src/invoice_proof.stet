@@ -2,8 +2,8 @@
 // this code, and main.stet imports it so that it's proved.
 import ./calendar { Period }
 import ./invoice_pages {
-  AdjustmentLine, Page, PageSize, Place, is_page_at, UsageLine, are_true_adjustments,
-  are_true_usage, follows, is_read, read_page,
+  AdjustmentLine, Page, PageSize, Place, UsageLine, are_true_adjustments, are_true_usage, follows,
+  is_page_at, is_read, read_page,
 }
 import ./names { MeterId, RecordId }
 import ./state { State }
@@ -22,13 +22,13 @@ pub fn pages_make_the_invoice(
     and every state in later { state.bills_the_same_as(closed, period) }
   var usage = List<UsageLine>(), adjustments = List<AdjustmentLine>(), place = Place {}
   for state in later {
+    // This is what the proof is about, though the prover can find it by itself.
     invariant if is_frozen { is_right_so_far(closed, period, usage, adjustments, place) }
 
     page = read_page(state, period, place, size) catch _ { break }
     prove if is_frozen {
       is_right_so_far(closed, period, usage + page.usage, adjustments + page.adjustments, page.next)
     } by {
-      prove closed.records_have_meters() and state.bills_the_same_as(closed, period)
       was_true_at_close(closed, state, period, place, page)
       add_page(closed, period, usage, adjustments, place, page)
     }
@@ -78,9 +78,6 @@ proof fn was_true_at_close(closed: State, state: State, period: Period, place: P
   require is_page_at(page, state, period, place)
 
   claim is_page_at(page, closed, period, place)
-
-  prove are_true_usage(page.usage, closed, period)
-  prove are_true_adjustments(page.adjustments, closed, period)
 }
 
 proof fn add_page(
@@ -104,16 +101,6 @@ proof fn add_page(
 
   prove every line in usage { is_read(line.meter, place) }
   prove are_true_usage(usage + page.usage, state, period)
-  prove are_true_adjustments(adjustments + page.adjustments, state, period)
-  prove every id: MeterId {
-    (usage + page.usage).any(it => it.meter == id)
-      == (usage.any(it => it.meter == id) or page.usage.any(it => it.meter == id))
-  }
-
-  prove every id: MeterId {
-    (usage + page.usage).any(it => it.meter == id)
-      == (is_read(id, page.next) and state.total(id, period) is not none)
-  }
 }
 
 // An adjustment of 0 bills nothing, so no sum would show that it was missing.
@@ -143,18 +130,7 @@ fn strike_out(
   var rest = copy closed
   strike_records(edit rest, period, adjustments)
   strike_meters(edit rest, period, usage)
-  prove if closed.adds_up() and is_right_so_far(closed, period, usage, adjustments, none) {
-    has_no_totals(rest, period)
-  }
-
   strike_idle_meters(edit rest, period)
-  prove if closed.adds_up() and is_right_so_far(closed, period, usage, adjustments, none) {
-    rest.adjustments_in_totals(period) == 0
-  }
-
-  prove if closed.adds_up() and is_right_so_far(closed, period, usage, adjustments, none) {
-    rest.adjustments_in_records(period) == 0
-  }
 
   prove every key: (MeterId, RecordId) {
     if rest.records.row(key) is some(record)

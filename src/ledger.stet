@@ -33,12 +33,8 @@ pub fn receive(
 
   // A meter's outcomes come from its own records alone, and it can't touch another's.
   claim every i, sent in batch {
-    result[i] == outcome_due(
-      first_reading(old state, sender.meter, sent.id, batch[..i], now),
-      sent,
-      state.calendar.first_open,
-      now,
-    )
+    result[i]
+      == outcome_due(old state, sender.meter, batch[..i], sent, state.calendar.first_open, now)
   }
 
   claim leaves_others_alone(old state, state, sender.meter)
@@ -46,8 +42,8 @@ pub fn receive(
   // Each resend is counted for staff to see, once for each time that it came.
   claim every key: (MeterId, RecordId, ResendKey) {
     times_resent(state, key)
-      == times_resent(old state, key) + range_list(0, batch.size)
-        .count(i => { is_resend_under(key, sender, batch[i], result[i]) })
+      == times_resent(old state, key)
+        + range_list(0, batch.size).count(i => is_resend_under(key, sender, batch[i], result[i]))
   }
 
   // The job that closes periods can run late, and a record mustn't slip in ahead of it.
@@ -59,23 +55,19 @@ pub fn receive(
     invariant outcomes.size == done
     invariant leaves_others_alone(start, state, sender.meter)
     invariant every id: RecordId {
-      state.records.row((sender.meter, id))?.reading
-        == first_reading(start, sender.meter, id, batch[..done], now)
+      stored_reading(state, sender.meter, id)
+        == first_reading(stored_reading(start, sender.meter, id), id, batch[..done], now)
     }
 
     invariant every i in 0..done {
-      outcomes[i] == outcome_due(
-        first_reading(start, sender.meter, batch[i].id, batch[..i], now),
-        batch[i],
-        start.calendar.first_open,
-        now,
-      )
+      outcomes[i]
+        == outcome_due(start, sender.meter, batch[..i], batch[i], start.calendar.first_open, now)
     }
 
     invariant every key: (MeterId, RecordId, ResendKey) {
       times_resent(state, key)
         == times_resent(start, key)
-          + range_list(0, done).count(i => { is_resend_under(key, sender, batch[i], outcomes[i]) })
+          + range_list(0, done).count(i => is_resend_under(key, sender, batch[i], outcomes[i]))
     }
 
     invariant if start.marks_conflicts() { state.marks_conflicts() }
@@ -99,12 +91,7 @@ fn receive_one(edit state: State, sender: Sender, sent: SentRecord, now: Moment)
   }
 
   claim is_true_of(state, sender.meter, sent, result, now)
-  claim result == outcome_due(
-    (old state).records.row((sender.meter, sent.id))?.reading,
-    sent,
-    state.calendar.first_open,
-    now,
-  )
+  claim result == outcome_due(old state, sender.meter, [], sent, state.calendar.first_open, now)
   claim leaves_others_alone(old state, state, sender.meter)
   claim only_gained_records(old state, state)
   claim if (old state).adds_up() { state.adds_up() }
@@ -165,24 +152,33 @@ spec fn is_true_of(
   }
 }
 
+spec fn stored_reading(state: State, meter: MeterId, id: RecordId) -> Reading? {
+  state.records.row((meter, id))?.reading
+}
+
 // The reading that stands for an id, once the `earlier` records of a batch have been taken in.
 spec fn first_reading(
-  state: State,
-  meter: MeterId,
+  stored: Reading?,
   id: RecordId,
   earlier: [SentRecord],
   now: Moment,
 ) -> Reading? {
-  last = earlier.last() else return state.records.row((meter, id))?.reading
-  if first_reading(state, meter, id, earlier[..earlier.size - 1], now) is some(first) {
-    return first
-  }
+  last = earlier.last() else return stored
+  if first_reading(stored, id, earlier[..earlier.size - 1], now) is some(first) { return first }
 
   if last.id != id or last.at > now + 24h { return none }
   Reading { at: last.at, quantity: last.quantity }
 }
 
-spec fn outcome_due(first: Reading?, sent: SentRecord, first_open: Period, now: Moment) -> Outcome {
+spec fn outcome_due(
+  state: State,
+  meter: MeterId,
+  earlier: [SentRecord],
+  sent: SentRecord,
+  first_open: Period,
+  now: Moment,
+) -> Outcome {
+  first = first_reading(stored_reading(state, meter, sent.id), sent.id, earlier, now)
   if first is some(reading) {
     return if reading.at == sent.at and reading.quantity == sent.quantity {
       :merged
