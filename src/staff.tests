@@ -40,3 +40,14 @@ test "staff can replace the password that they were given" {
     expect try_login("bea", "her own secret").status() == 200
   })
 }
+
+test "a key outlasts the operator who issued it" {
+  with_server(() => {
+    olga = operator()
+    (id, meter) = (olga.get("/staff").text_at("staff.0.id"), scenes.install(olga, "m1"))
+    scenarios.start(["OPERATOR_NAME=otto", "OPERATOR_PASSWORD=otto password"])
+    expect scenes.log_in("otto").delete("/staff/{id}").status() == 204
+    expect olga.post("/meters/m1/key/rotate", "").status() == 401
+    expect scenes.outcomes(scenes.upload(meter, [scenes.february("a")])) == ["counted"]
+  })
+}

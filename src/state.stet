@@ -95,6 +95,10 @@ pub State is saved_state.Stored {
     )
     tx.guard_rule("a meter's totals count each of its records once", adds_up)
 
+    by_its_key =
+      records.all_new_values(before.records, it => it.key_id, id => tx.caller_id == "key:{id}")
+    tx.guard_rule("a record is added only under the key that it names", by_its_key)
+
     if not tx.skips_proof {
       proved require if before.adds_up() { after.adds_up() }
       proved require if before.lists_billed_periods() { after.lists_billed_periods() }

@@ -102,7 +102,8 @@ test "a conflict can't be removed, unmarked, moved or counted down" {
 test "a record has only one place" {
   rule = "a record is billed in its own period, or else the earliest open one"
   for period in ["2027-01", "2027-03"] {
-    expect broken_rule(state => add(edit state, "r1", new_record(period, "2027-03"))) is none
+    placed = new_record(period, "2027-03")
+    expect broken_rule(state => add(edit state, "r1", placed), caller: "key:k1") is none
     expect broken_rule(state => add(edit state, "r1", new_record(period, "2027-04"))) == rule
   }
 
@@ -129,4 +130,12 @@ test "a record can't be left out of the totals, or counted twice" {
   record = new_record("2027-03", "2027-03")
   expect broken_rule(state => state.records.insert(("m1", "r1"), record)) == rule
   expect broken_rule(state => for _ in 0..2 { add(edit state, "r1", record) }) == rule
+}
+
+test "no member of staff, job or other key can add a record" {
+  record = new_record("2027-03", "2027-03")
+  expect broken_rule(
+    state => add(edit state, "r1", record),
+    caller: each("olga", "", "k1", "key:k2"),
+  ) == "a record is added only under the key that it names"
 }
