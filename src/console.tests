@@ -65,7 +65,12 @@ test "an old session needs the password to make a key" {
   with_server(() => {
     olga = operator()
     _ = scenes.register(olga, "m1", "ann")
-    move_clock(11m)
+    _ = scenes.register(olga, "m2", "ann")
+    move_clock(9m)
+    expect olga.post("/meters/m2/key", "").status() == 201
+
+    move_clock(2m)
+    expect olga.post("/meters/m2/key/rotate", "").status() == 403
     expect olga.post("/meters/m1/key", "").status() == 403
     expect olga.post("/meters/m1/key", `{"password":"olga password"}`).status() == 201
   })

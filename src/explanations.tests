@@ -61,6 +61,22 @@ test "conflicts are kept, and listed newest first" {
   })
 }
 
+test "a conflict that comes again is listed once, with its first time and its last" {
+  with_server(() => {
+    meter = install(operator(), "m1")
+    _ = upload(meter, [february("a")])
+    for day in ["02", "05", "09"] {
+      move_clock_to("2027-03-{day}T12:00:00Z")
+      _ = upload(meter, [february("a", 6)])
+    }
+
+    listed = operator().get("/conflicts")
+    expect listed.int_at("conflicts.size") == 1 and listed.int_at("conflicts.0.times") == 3
+    expect listed.text_at("conflicts.0.first_received_at").starts_with("2027-03-02T12:00")
+    expect listed.text_at("conflicts.0.last_received_at").starts_with("2027-03-09T12:00")
+  })
+}
+
 test "a meter's list has only its own records" {
   with_server(() => {
     olga = operator()
