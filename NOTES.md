@@ -17,7 +17,9 @@
 3. A closed period's total never changes.
 4. My meter's lifetime billed usage equals its closed period totals plus its pending adjustments.
 5. An adjustment always lands in the earliest period that is still open.
-6. Only my meter's current key can add to my bill, only an operator can issue one, and only staff can read my usage.
+6. Only my meter's current key can add to my bill, only an operator can issue one, and only staff can read my usage. Another meter can learn nothing of it.
+7. A period never closes before its cutoff, and once it has closed its invoice is always there, with my meter's usage and each of its adjustments exactly once.
+8. Every resend is kept for staff to see, so a conflict never goes unheard of.
 
 ## Other rules that a user would notice
 
@@ -25,8 +27,9 @@
 - A period's invoice can be downloaded only once it has closed. Until then the reply is 409.
 - Periods whose cutoffs passed before the server's first start are closed and have no invoice, so their records become adjustments.
 - An invoice has no line for a meter with no records billed in that period. A meter with only adjustments has a usage line of 0.
+- If an invoice's adjustments don't match its totals, as when the data is damaged, its download gets 500 or is cut short, and the log says why. A client has to throw away a download that didn't end cleanly.
 - A batch has at most 1,000 records, and is saved whole or not at all. One malformed record gets the whole batch a 400.
-- A meter may send 100,000 records at once, and 100,000 more each day, counting resends. Past that it gets 429. A restart resets the allowance, and a new key doesn't.
+- A meter may send 100,000 records at once, and 100,000 more each day, counting resends. Past that it gets 429. A restart resets the allowance, and a new key doesn't. Each meter has its own, except that while 100,000 meters are all waiting for theirs to refill, further meters may share one.
 - A meter has at most one key. Rotating or withdrawing it stops the old one at once. Issuing fails if it has one, and rotating fails if it has none, so if the reply with a new key is lost, rotate.
 - An operator who logged in over ten minutes ago has to send `{"password": …}` to issue or rotate a key.
 - Operators are added only by the server's settings. One can remove any other member of staff, and the keys that they issued keep working.

@@ -67,19 +67,45 @@ A record's `id` is the meter's own, and has to be the same in every resend. `at`
 
 ## What's proved
 
-These hold for every route and job, given that the libraries work as they say:
+These take it as given that the libraries work as they say.
 
-- A stored record is never changed or removed, and a meter has one record for each id. An id that comes again adds nothing to any total, whichever key sent it.
-- The outcome that's worked out for each record in a batch agrees with what's stored. Only a record dated over 24 hours ahead is `too_early`.
-- A closed period never opens again, and no meter's total for it changes.
+For every route and job:
+
+- A stored record is never changed or removed, and a meter has one record for each id.
 - A record is billed in its own period if that's open, and otherwise in the earliest open one.
+- No period closes before its cutoff, which is `CUTOFF_HOURS` after midnight UTC at its month's end. A change can't get round that by shortening the time, and no signed-in caller can change it.
+- A closed period never opens again, and nothing that's on its invoice changes.
+- A period is never removed from the list of periods, and every closed period in which a record is billed is on it.
 - A meter's usage and adjustments in each period are the sums of the stored records that belong there.
 - A meter's lifetime billed usage equals its closed totals plus its pending adjustments. It also equals the sum of all its records whose own periods have closed.
+- A stored resend is never removed or counted down. It's marked as a conflict just when its time or quantity differs from the record's.
+
+For an upload, once its meter is known and its batch has been accepted:
+
+- Each record gets the outcome in the table above, and that agrees with what's stored. An id that comes again adds nothing to any total, whichever key sent it.
+- Each `merged` or `conflict` outcome adds one to the stored count of that resend.
+- Other meters' records and totals aren't changed, and they make no difference to the reply. This says nothing of how long the reply takes.
+
+For an invoice whose pages are read to the end, whatever is saved between them:
+
+- Each meter that has a total in the period has exactly one usage line, with its customer and its usage, and no other meter has one.
+- Each adjustment line is one of the period's stored adjustments, none comes twice, and none with a quantity above 0 is missing. That holds because **every download checks** the lines that it reads from the disk's index, and stops if they're wrong. It isn't proved that the check always passes.
 
 ## What's only tested or checked at run time
 
-- Which month a time falls in, and when its cutoff is. The proofs take that arithmetic as given.
+Tested:
+
+- That a download finishes, has the adjustments of 0 too, and sends the lines that it read as CSV. The proof has its own copy of the route's loop over the pages. Tests use pages of one to three rows while records arrive, 3,003 meters of which 2,001 in a row have no line, and 50,000 adjustments.
+- What's in the replies, the explanations and the list of conflicts, which is also read from an index on disk. Generated histories compare outcomes, balances, invoices, resends and conflicts with a plain model.
 - Who may use each route, which meter a key stands for, and that an old key stops working.
-- What's in the replies, the invoices and the explanations. Generated histories compare outcomes, balances and invoices with a plain model.
+- That the rest of the server tells a meter nothing about another's records either. A scene is run with and without them, and all that the meter is sent has to match.
+- That the allowance runs out, refills, and is each meter's own whichever key it uses.
+- That a period closes by itself at its cutoff.
 - That an acknowledged record survives a crash, a power loss or a bad disk, and that uploads which race or are cut off count once.
-- Each change is also checked as it's saved, and refused if it would alter a record or a closed total, misplace a record, or move a meter's totals by more or less than its new records.
+
+Each change is checked as it's saved. It's refused if it would:
+
+- Add a record under any caller but the key that the record names, or move a meter's totals by more or less than its new records.
+- Alter a record or a closed total, misplace a record, forget a resend, close a period early, or lose a period's row. These are also proved, above.
+
+The compiler checks that no route or job calls the function that sets the cutoff time.
