@@ -100,7 +100,7 @@ Tested:
 - Who may use each route, which meter a key stands for, and that an old key stops working.
 - That the rest of the server tells a meter nothing about another's records either. A scene is run with and without them, and all that the meter is sent has to match.
 - That the allowance runs out, refills, and is each meter's own whichever key it uses.
-- That a period closes by itself at its cutoff.
+- That a period closes by itself at its cutoff, and that `CUTOFF_HOURS` is read into the calendar at each start.
 - That an acknowledged record survives a crash, a power loss or a bad disk, and that uploads which race or are cut off count once.
 
 Each change is checked as it's saved. It's refused if it would:
