@@ -92,6 +92,31 @@ test "a batch with a malformed record is refused whole" {
   })
 }
 
+test "a time outside the years 0 to 9999 in UTC is malformed, however it's written" {
+  with_server(() => {
+    meter = install(operator(), "m1")
+    expect outcomes(scenes.upload(meter, [february("a")])) == ["counted"]
+    outside = [
+      "0000-01-01T00:00:00+01:00",
+      "-000001-12-31T23:59:59.999999Z",
+      "-002027-02-20T00:00:00Z",
+      "9999-12-31T23:59:59-05:00",
+      "+010000-01-01T00:00:00Z",
+    ]
+
+    // A new id would go on an invoice, and a used one among the conflicts.
+    for at in outside {
+      for id in ["new", "a"] {
+        expect scenes.upload(meter, [Usage { id, at, quantity: 1 }]).status() == 400
+      }
+    }
+
+    first = Usage { id: "b", at: "0000-01-01T00:00:00Z", quantity: 1 }
+    last = Usage { id: "c", at: "9999-12-31T23:59:59.999999Z", quantity: 1 }
+    expect outcomes(scenes.upload(meter, [first, last])) == ["deferred", "too_early"]
+  })
+}
+
 test "when copies of a record arrive together, one is counted" {
   with_server(() => {
     meter = install(operator(), "m1")
