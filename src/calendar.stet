@@ -7,6 +7,11 @@ pub type Period = time.YearMonth
 
 pub fn period_of(moment: Moment) -> Period { time.date(moment).year_month() }
 
+// Rules use this to check `period_of`, so it mustn't call that.
+pub fn is_during(moment: Moment, period: Period) -> Bool {
+  period.first_day().start_of_day() <= moment < period.last_day().start_of_day() + 24h
+}
+
 fn cutoff_of(period: Period, grace: Duration) -> Moment {
   period.last_day().start_of_day() + 24h + grace
 }

@@ -1,7 +1,7 @@
 // The stored data, and the rules that every change to it has to follow.
 import server/saved_state { Tx }
 import server/store
-import ./calendar { Calendar, Period, period_of }
+import ./calendar { Calendar, Period, is_during, period_of }
 import ./meter { Balance, Meter, Total }
 import ./names { CustomerId, MeterId, RecordId }
 import ./record { Record, RecordIndexes, ResendIndexes, ResendKey, Resends }
@@ -113,6 +113,7 @@ pub State is saved_state.Stored {
 pub fn is_placed(meter: MeterId, record: Record, first_open: Period) -> Bool {
   record.meter == meter
     and record.period == period_of(record.reading.at)
+    and is_during(record.reading.at, record.period)
     and record.billed_in == if record.period >= first_open { record.period } else { first_open }
 }
 

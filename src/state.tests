@@ -110,6 +110,10 @@ test "a record has only one place" {
   expect broken_rule(state => add(edit state, "r1", new_record("2027-01", "2027-02"))) == rule
   misdated = Record { ..new_record("2027-03", "2027-03"), period: month("2027-02") }
   expect broken_rule(state => add(edit state, "r1", misdated)) == rule
+
+  too_old = Reading { at: at("0000-01-01T00:00:00Z") - 1us, quantity: 5 }
+  in_no_month = Record { ..new_record("0000-01", "2027-03"), reading: too_old }
+  expect broken_rule(state => add(edit state, "r1", in_no_month)) == rule
 }
 
 test "a closed total can't be edited, added or removed" {
