@@ -55,7 +55,7 @@ Callers send `Authorization: Bearer` with a login's token or a meter's key. An o
 
 Meters, records, resends and conflicts come in pages. Pass a page's `next` as `?from=`, and `limit` for up to 1,000 at a time.
 
-A record's `id` is the meter's own, and has to be the same in every resend. `at` is when the usage took place. `quantity` is how much was used, and not a running total, as a whole number up to 1,000,000,000. Ids of records, meters and customers have up to 64 letters, digits or `- _ . :`, and start with a letter or digit.
+A record's `id` is the meter's own, and has to be the same in every resend. `at` is when the usage took place, in the years 0 to 9999 in UTC. `quantity` is how much was used, and not a running total, as a whole number up to 1,000,000,000. Ids of records, meters and customers have up to 64 letters, digits or `- _ . :`, and start with a letter or digit.
 
 | Outcome | The record |
 |-|-|

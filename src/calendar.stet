@@ -5,6 +5,13 @@ import server/store
 
 pub type Period = time.YearMonth
 
+const start_of_year_0 = Moment.from_seconds(-62_167_219_200)
+const start_of_year_10000 = Moment.from_seconds(253_402_300_800)
+
+// A time that some period has. `period_of` gives the nearest period for any other.
+pub type BillableTime = Moment
+  where start_of_year_0 <= it < start_of_year_10000, "must be in the years 0 to 9999, in UTC"
+
 pub fn period_of(moment: Moment) -> Period { time.date(moment).year_month() }
 
 // Rules use this to check `period_of`, so it mustn't call that.

@@ -1,14 +1,14 @@
 // Takes in a meter's records. A record is known by its meter and its id, and never by the key that
 // it was sent with.
 import json { Json }
-import ./calendar { Period, period_of }
+import ./calendar { BillableTime, Period, period_of }
 import ./names { MeterId, RecordId }
 import ./record { Quantity, Reading, Record, ResendKey, Resends, billing_period }
 import ./state { State, is_placed, keeps_resends }
 
 pub data Sender { meter: MeterId, key_id: Text }
 
-pub data SentRecord is Json { id: RecordId, at: Moment, quantity: Quantity }
+pub data SentRecord is Json { id: RecordId, at: BillableTime, quantity: Quantity }
 
 pub type Outcome =
   | counted(Period)   // It's new, and is billed in its own period.
