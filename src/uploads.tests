@@ -162,6 +162,12 @@ test "each meter has its own allowance, which refills" {
   })
 }
 
+// server/rate's default is to track 100,000 keys. That many meters are too slow to install here.
+test "a meter has its whole allowance, however many others have used up theirs" {
+  set_time_limit(5m)
+  for number in 0..120_000 { expect rate.spend(allowance, "m{number}", 100_000) }
+}
+
 test "resends use up the allowance too" {
   set_time_limit(5m)
   with_server(() => {
