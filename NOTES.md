@@ -29,7 +29,7 @@
 - An invoice has no line for a meter with no records billed in that period. A meter with only adjustments has a usage line of 0.
 - If an invoice's adjustments don't match its totals, as when the data is damaged, its download gets 500 or is cut short, and the log says why. A client has to throw away a download that didn't end cleanly.
 - A batch has at most 1,000 records, and is saved whole or not at all. One malformed record gets the whole batch a 400.
-- A meter may send 100,000 records at once, and 100,000 more each day, counting resends. Past that it gets 429. A restart resets the allowance, and a new key doesn't. Each meter has its own, except that while 100,000 meters are all waiting for theirs to refill, further meters may share one.
+- A meter may send 100,000 records at once, and 100,000 more each day, counting resends. Past that it gets 429. A restart resets the allowance, and a new key doesn't. Each meter has its own.
 - A meter has at most one key. Rotating or withdrawing it stops the old one at once. Issuing fails if it has one, and rotating fails if it has none, so if the reply with a new key is lost, rotate.
 - An operator who logged in over ten minutes ago has to send `{"password": …}` to issue or rotate a key.
 - Operators are added only by the server's settings. One can remove any other member of staff, and the keys that they issued keep working.

@@ -1,5 +1,6 @@
 // The one route that a meter's key can use.
 import json { Json }
+import system
 import server/http { Request, Response, SignedIn }
 import server/rate
 import server/rules
@@ -21,8 +22,15 @@ data Receipt is Json { id: Text, outcome: Text, billed_in: Period? = none }
 data Receipts is Json { results: List<Receipt> }
 
 // This keeps a broken or stolen meter from quickly filling the disk. It's counted by meter, so a
-// new key doesn't bring a new allowance.
-const allowance = rate.Rate { name: "records", n: 100_000, per: 24h, burst: 100_000 }
+// new key doesn't bring a new allowance. Past `max_keys`, meters would share allowances, and it
+// needs no limit because only an operator can add a meter.
+const allowance = rate.Rate {
+  name: "records",
+  n: 100_000,
+  per: 24h,
+  burst: 100_000,
+  max_keys: system.no_limit,
+}
 
 // A batch is one change, so it's saved whole or not at all.
 fn upload(caller: SignedIn<Text>, request: Request, sent: Upload) -> Response {
