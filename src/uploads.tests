@@ -39,6 +39,26 @@ test "a resend under a new key is merged, and the old key is refused" {
   })
 }
 
+test "a key stands for its own meter, and not one whose id is like it" {
+  with_server(() => {
+    olga = operator()
+    ids = ["m1", "M1", "m10", "m1.", "m1:0", "key:m1"]
+    meters = ids.map(id => install(olga, id))
+    for i, meter in meters {
+      expect outcomes(scenes.upload(meter, [february("a", i + 1)])) == ["counted"]
+    }
+
+    for i, id in ids {
+      expect olga.get("/meters/{id}").int_at("balance.unbilled") == i + 1
+    }
+
+    _ = olga.delete("/meters/m1/key")
+    for i, meter in meters {
+      expect scenes.upload(meter, [february("b")]).status() == if i == 0 { 401 } else { 200 }
+    }
+  })
+}
+
 test "a time with microseconds is the same time when it's resent after a restart" {
   with_server(() => {
     meter = install(operator(), "m1")
