@@ -9,6 +9,10 @@
 - **Should an invoice line have a price?** The spec gives no tariff, so a line has only a quantity.
 - **Can a meter move to another customer, or a wrong record be corrected?** The spec doesn't say, so neither can be done.
 - **Should a person confirm a cutoff?** Here the machine's clock decides, and closing is final. A clock that jumps months ahead closes those months for good, and their usage then waits as adjustments in the first month that's open.
+- **Should a start without `CUTOFF_HOURS` keep the saved value?** Here a missing or blank one means 48. So forgetting a higher value once can close a period early for good, even if that start then fails because its port is in use.
+- **Was usage from before the first start billed elsewhere?** Here it's taken as unbilled, however old it is. So a meter that resends what an earlier system billed is billed again, and one whose clock was reset gets adjustments dated 1970.
+- **Should staff hear of records that were refused?** Here a `too_early` record, or a batch with a malformed one, isn't kept. So a meter whose clock is days fast gets 200, and goes unbilled unless it reads the outcomes and resends.
+- **Should removing an operator end the keys that they issued?** Here it doesn't, since that would cut off working meters, and staff can't see who issued a key. Whoever kept a copy can add usage, or use up the meter's future ids so that its real records are conflicts, until the key is rotated. Those records stay.
 
 ## Rules that must always hold
 

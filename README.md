@@ -10,7 +10,7 @@ An HTTP service that takes usage records from meters and counts each one once, h
 | Setting | Default | |
 |-|-|-|
 | `OPERATOR_NAME`, `OPERATOR_PASSWORD` | | Adds an operator, the first time that the name is used |
-| `CUTOFF_HOURS` | 48 | How long after a month ends (in UTC) its period closes. Lowering it can close a period at once, for good |
+| `CUTOFF_HOURS` | 48 | How long after a month ends (in UTC) its period closes. Lowering it, or leaving it out after a higher value, can close a period at once, for good |
 | `HOST`, `PORT` | 127.0.0.1, 8080 | Where it listens |
 | `DATA` | data | The folder for its data |
 
@@ -72,8 +72,8 @@ These take it as given that the libraries work as they say.
 For every route and job:
 
 - A stored record is never changed or removed, and a meter has one record for each id.
-- A record is billed in its own period if that's open, and otherwise in the earliest open one.
-- No period closes before its cutoff, which is `CUTOFF_HOURS` after midnight UTC at its month's end. A change can't get round that by shortening the time, and no signed-in caller can change it.
+- A record's own period is the month that its time is in. It's billed there if that's open, and otherwise in the earliest open one.
+- No period closes before its cutoff, which is `CUTOFF_HOURS` after midnight UTC at its month's end. Only a restart can change that setting.
 - A closed period never opens again, and nothing that's on its invoice changes.
 - A period is never removed from the list of periods, and every closed period in which a record is billed is on it.
 - A meter's usage and adjustments in each period are the sums of the stored records that belong there.
@@ -86,7 +86,7 @@ For an upload, once its meter is known and its batch has been accepted:
 - Each `merged` or `conflict` outcome adds one to the stored count of that resend.
 - Other meters' records and totals aren't changed, and they make no difference to the reply. This says nothing of how long the reply takes.
 
-For an invoice whose pages are read to the end, whatever is saved between them:
+For a closed period's invoice whose pages are read to the end, whatever is saved between them:
 
 - Each meter that has a total in the period has exactly one usage line, with its customer and its usage, and no other meter has one.
 - Each adjustment line is one of the period's stored adjustments, none comes twice, and none with a quantity above 0 is missing. That holds because **every download checks** the lines that it reads from the disk's index, and stops if they're wrong. It isn't proved that the check always passes.
@@ -95,11 +95,12 @@ For an invoice whose pages are read to the end, whatever is saved between them:
 
 Tested:
 
+- That the upload route passes each record to the proved code as it was sent, and that an open period's invoice is refused.
 - That a download finishes, has the adjustments of 0 too, and sends the lines that it read as CSV. The proof has its own copy of the route's loop over the pages. Tests use pages of one to three rows while records arrive, 3,003 meters of which 2,001 in a row have no line, and 50,000 adjustments.
 - What's in the replies, the explanations and the list of conflicts, which is also read from an index on disk. Generated histories compare outcomes, balances, invoices, resends and conflicts with a plain model.
 - Who may use each route, which meter a key stands for, and that an old key stops working.
 - That the rest of the server tells a meter nothing about another's records either. A scene is run with and without them, and all that the meter is sent has to match.
-- That the allowance runs out, refills, and is each meter's own whichever key it uses.
+- That the allowance runs out, refills, and is each meter's own, whichever key it uses and among 120,000 meters.
 - That a period closes by itself at its cutoff, and that `CUTOFF_HOURS` is read into the calendar at each start.
 - That an acknowledged record survives a crash, a power loss or a bad disk, and that uploads which race or are cut off count once.
 
