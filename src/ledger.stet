@@ -39,6 +39,10 @@ pub fn receive(
 
   claim leaves_others_alone(old state, state, sender.meter)
 
+  // Which periods are open comes from the calendar and the clock alone.
+  claim state.calendar.first_open
+    == max((old state).calendar.first_open, (old state).calendar.open_by_clock(now))
+
   // Each resend is counted for staff to see, once for each time that it came.
   claim every key: (MeterId, RecordId, ResendKey) {
     times_resent(state, key)
