@@ -74,6 +74,7 @@ pub fn receive(
           + range_list(0, done).count(i => is_resend_under(key, sender, batch[i], outcomes[i]))
     }
 
+    // `State.rules` needs these three of the whole batch.
     invariant if start.marks_conflicts() { state.marks_conflicts() }
     invariant only_gained_records(start, state)
     invariant if start.adds_up() { state.adds_up() }
