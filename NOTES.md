@@ -2,17 +2,10 @@
 
 ## Open questions about the spec
 
-- **What makes two records the same?** Here, the meter and the `id` that the meter gave the record. If an id comes again with another time or quantity, the first stands, and the second is kept as a conflict and never billed. So a meter that reuses ids is underbilled until someone reads the conflicts, and one that resends a reading under a new id is billed for both.
-- **What's a billing period, and when is its cutoff?** Here, a calendar month in UTC, the same for every customer. Its cutoff is a set time after its end, 48 hours by default. Local time, or a cycle for each customer, would need a change.
-- **What's "lifetime billed usage"?** Here, all of a meter's usage that took place in periods which have closed. On-time usage in an open period isn't billed yet, so it's shown apart.
-- **Is the console a web page?** The spec asks for an HTTP service, so here it's the operator's JSON routes, with no page.
-- **Should an invoice line have a price?** The spec gives no tariff, so a line has only a quantity.
 - **Can a meter move to another customer, or a wrong record be corrected?** The spec doesn't say, so neither can be done.
 - **Should a person confirm a cutoff?** Here the machine's clock decides, and closing is final. A clock that jumps months ahead closes those months for good, and their usage then waits as adjustments in the first month that's open.
 - **Should a start without `CUTOFF_HOURS` keep the saved value?** Here a missing or blank one means 48. So forgetting a higher value once can close a period early for good, even if that start then fails because its port is in use.
-- **Was usage from before the first start billed elsewhere?** Here it's taken as unbilled, however old it is. So a meter that resends what an earlier system billed is billed again, and one whose clock was reset gets adjustments dated 1970.
 - **Should staff hear of records that were refused?** Here a `too_early` record, or a batch with a malformed one, isn't kept. So a meter whose clock is days fast gets 200, and goes unbilled unless it reads the outcomes and resends.
-- **Should removing an operator end the keys that they issued?** Here it doesn't, since that would cut off working meters, and staff can't see who issued a key. Whoever kept a copy can add usage, or use up the meter's future ids so that its real records are conflicts, until the key is rotated. Those records stay.
 
 ## Rules that must always hold
 
@@ -27,14 +20,19 @@
 
 ## Other rules that a user would notice
 
+- A record is known by its meter and the `id` that the meter gave it. If an id comes again with another time or quantity, the first stands, and the second is kept as a conflict and never billed. A reading that's resent under a new id is billed twice.
+- A billing period is a calendar month in UTC, the same for every customer.
+- A meter's lifetime billed usage is all of its usage that took place in periods which have closed. On-time usage in an open period isn't billed yet, so it's shown apart.
+- The console is the operator's JSON routes, with no web page.
+- An invoice line has a quantity and no price.
 - A record is late from the instant of the cutoff, by the server's clock when the record is saved.
 - A period's invoice can be downloaded only once it has closed. Until then the reply is 409.
-- Periods whose cutoffs passed before the server's first start are closed and have no invoice, so their records become adjustments.
+- Periods whose cutoffs passed before the server's first start are closed and have no invoice, so their records become adjustments. That usage is billed however old it is, even if an earlier system billed it.
 - An invoice has no line for a meter with no records billed in that period. A meter with only adjustments has a usage line of 0.
 - If an invoice's adjustments don't match its totals, as when the data is damaged, its download gets 500 or is cut short, and the log says why. A client has to throw away a download that didn't end cleanly.
 - A batch has at most 1,000 records, and is saved whole or not at all. One malformed record gets the whole batch a 400.
 - A meter may send 100,000 records at once, and 100,000 more each day, counting resends. Past that it gets 429. A restart resets the allowance, and a new key doesn't. Each meter has its own.
 - A meter has at most one key. Rotating or withdrawing it stops the old one at once. Issuing fails if it has one, and rotating fails if it has none, so if the reply with a new key is lost, rotate.
 - An operator who logged in over ten minutes ago has to send `{"password": …}` to issue or rotate a key.
-- Operators are added only by the server's settings. One can remove any other member of staff, and the keys that they issued keep working.
+- Operators are added only by the server's settings. One can remove any other member of staff. The keys that a removed operator issued keep working until they're rotated or withdrawn.
 - A meter can't be removed, and records are kept for good.
