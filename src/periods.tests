@@ -1,5 +1,7 @@
 import server/scenarios { kill, move_clock, start, wait }
-import ./scenes { move_clock_to, operator, with_server }
+import ./scenes {
+  Usage, install, move_clock_to, operator, start_with, upload, with_new_data, with_server,
+}
 
 with scenarios
 
@@ -44,5 +46,26 @@ test "a longer CUTOFF_HOURS keeps a period open whose cutoff passed while the se
     start(["CUTOFF_HOURS=72"])
     expect operator().get("/periods").json_at("periods")
       == `[{"period":"2027-02","is_closed":false,"cutoff":"2027-03-04T00:00:00.000Z"}]`
+  })
+}
+
+test "a start with CUTOFF_HOURS missing or blank keeps the saved value" {
+  with_new_data(() => {
+    start_with("CUTOFF_HOURS=240")
+    meter = install(operator(), "m1")
+    kill()
+    move_clock_to("2027-03-07T00:00:00Z")
+    for i, setting in ["", "CUTOFF_HOURS=", "'CUTOFF_HOURS= '"] {
+      start_with(setting)
+      expect operator().get("/periods").json_at("periods")
+        == `[{"period":"2027-02","is_closed":false,"cutoff":"2027-03-11T00:00:00.000Z"}]`
+      record = Usage { id: "r{i}", at: "2027-02-27T00:00:00Z", quantity: 5 }
+      expect upload(meter, [record]).json_at("results.0")
+        == "\{\"id\":\"r{i}\",\"outcome\":\"counted\",\"billed_in\":\"2027-02\"}"
+      kill()
+    }
+
+    start_with("CUTOFF_HOURS=48")
+    expect operator().get("/periods").json_at("periods.0.is_closed") == "true"
   })
 }

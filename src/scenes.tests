@@ -5,12 +5,23 @@ import server/scenarios { Reply, TestClient, anonymous, as_user, checkpoint, mov
 import ./main
 import ./samples
 
-pub fn with_server(scene: fn()) {
-  scenarios.run(
-    main.main,
-    settings: ["OPERATOR_NAME=olga", "OPERATOR_PASSWORD=olga password"],
-    scene,
-  )
+const settings: [Str] = ["OPERATOR_NAME=olga", "OPERATOR_PASSWORD=olga password", "PORT=8090"]
+
+pub fn with_server(scene: fn()) { scenarios.run(main.main, settings: settings, scene) }
+
+// This scene starts at midnight instead, and the server hasn't run until it calls `start_with`.
+pub fn with_new_data(scene: fn()) {
+  scenarios.run(main.main, autostart: false, settings: settings, () => {
+    move_clock_to("2027-03-01T00:00:00Z")
+    scene()
+  })
+}
+
+// Starts the server with a setting such as "CUTOFF_HOURS=12", or with "" for none. Unlike one
+// that's given to `scenarios.start`, it's forgotten at the next start.
+pub fn start_with(setting: Str) {
+  server = scenarios.start_command(setting)
+  expect scenarios.becomes_true(10s, () => server.stdout().contains("ready"))
 }
 
 pub fn try_login(name: Str, password: Str) -> Reply {
