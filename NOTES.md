@@ -4,7 +4,6 @@
 
 - **Can a meter move to another customer, or a wrong record be corrected?** The spec doesn't say, so neither can be done.
 - **Should a person confirm a cutoff?** Here the machine's clock decides, and closing is final. A clock that jumps months ahead closes those months for good, and their usage then waits as adjustments in the first month that's open.
-- **Should a start without `CUTOFF_HOURS` keep the saved value?** Here a missing or blank one means 48. So forgetting a higher value once can close a period early for good, even if that start then fails because its port is in use.
 - **Should staff hear of records that were refused?** Here a `too_early` record, or a batch with a malformed one, isn't kept. So a meter whose clock is days fast gets 200, and goes unbilled unless it reads the outcomes and resends.
 
 ## Rules that must always hold
@@ -17,6 +16,7 @@
 6. Only my meter's current key can add to my bill, only an operator can issue one, and only staff can read my usage. Another meter can learn nothing of it.
 7. A period never closes before its cutoff, and once it has closed its invoice is always there, with my meter's usage and each of its adjustments exactly once.
 8. Every resend is kept for staff to see, so a conflict never goes unheard of.
+9. A cutoff moves only when the owner gives a new value for it.
 
 ## Other rules that a user would notice
 

@@ -10,7 +10,7 @@ An HTTP service that takes usage records from meters and counts each one once, h
 | Setting | Default | |
 |-|-|-|
 | `OPERATOR_NAME`, `OPERATOR_PASSWORD` | | Adds an operator, the first time that the name is used |
-| `CUTOFF_HOURS` | 48 | How long after a month ends (in UTC) its period closes. Lowering it, or leaving it out after a higher value, can close a period at once, for good |
+| `CUTOFF_HOURS` | The saved value, or 48 for new data | How long after a month ends (in UTC) its period closes. It's saved, and a start with it missing or blank keeps it. Lowering it can close a period at once, for good |
 | `HOST`, `PORT` | 127.0.0.1, 8080 | Where it listens |
 | `DATA` | data | The folder for its data |
 

@@ -101,19 +101,25 @@ pub fn Calendar.close_due(edit self, now: Moment) {
   @schedule_cutoff()
 }
 
+const new_data_grace = 48h
+
 // A new grace time moves the cutoffs of open periods, and never opens a closed one. This closes
 // only the periods that are due by both the old time and the new one.
-pub fn Calendar.set_grace(edit self, grace: Duration, now: Moment) {
-  claim @grace == grace
-  claim @periods.row(@first_open) == some(:open_until(cutoff_of(@first_open, grace)))
+pub fn Calendar.set_grace(edit self, given: Duration?, now: Moment) {
+  claim if given is some(value) { @grace == value }
+  claim if given is none and (old self).has_started() { @grace == old @grace }
+  claim @periods.row(@first_open) == some(:open_until(cutoff_of(@first_open, @grace)))
 
+  grace = given else if @has_started() { @grace } else { new_data_grace }
   @grace = max(@grace, grace)
   @close_due(now)
   @grace = grace
   @schedule_cutoff()
 }
 
-pub fn Calendar.is_set_to(self, grace: Duration) -> Bool { @has_started() and @grace == grace }
+pub fn Calendar.is_set_to(self, given: Duration?) -> Bool {
+  @has_started() and (given is none or given == @grace)
+}
 
 fn Calendar.schedule_cutoff(edit self) {
   @periods.put(@first_open, :open_until(cutoff_of(@first_open, @grace)))

@@ -41,11 +41,17 @@ fn sign_in(request: http.SignInRequest) -> auth.SignIn<Text> {
   members.identify_caller(request, database.members())
 }
 
+// Returns none if the setting is missing or blank.
+fn given_grace() -> Duration? {
+  if (try settings.text("CUTOFF_HOURS")).is_blank() { return none }
+  1h * try settings.int("CUTOFF_HOURS", 0, 24 * 366)
+}
+
 fn main() {
   system.private_file_modes()  // so that this machine's other users can't read what it saves
   host = settings.host("HOST") else "127.0.0.1"
   port = settings.port("PORT") else 8080
-  cutoff_hours = settings.int("CUTOFF_HOURS", 0, 24 * 366) else 48
+  grace = given_grace()
   http_config = http.Config {
     max_body: 65_536,
     staff_role: access.billing_role,
@@ -56,7 +62,7 @@ fn main() {
   http_config.validate(host)
   with saved_state.Store = saved_state_disk.open(database) {
     members.add_admin_from_env("OPERATOR_NAME", "OPERATOR_PASSWORD", database, access.operator_role)
-    periods.set_grace(1h * cutoff_hours)
+    periods.set_grace(grace)
     cores.each(config.core_count(port), _ => {
       http.serve(
         host,

@@ -23,9 +23,9 @@ pub fn add_routes(edit router: http.Router<Text>) {
 }
 
 // Call this before serving. An ordinary restart saves nothing, so it works on a full disk.
-pub fn set_grace(grace: Duration) {
-  if database.state().calendar.is_set_to(grace) { return }
-  database.change(rules.no_caller(), (state, tx) => state.calendar.set_grace(grace, tx.now))
+pub fn set_grace(given: Duration?) {
+  if database.state().calendar.is_set_to(given) { return }
+  database.change(rules.no_caller(), (state, tx) => state.calendar.set_grace(given, tx.now))
 
   // A change that shortens the grace time can't also close a period by it.
   database.change(rules.no_caller(), (state, tx) => state.calendar.close_due(tx.now))

@@ -213,7 +213,7 @@ spec fn State.lists_billed_periods(self) -> Bool {
 // The server's first start makes that so, and `State.rules` proves that each change keeps it so.
 pub fn first_start_lists_periods(
   edit state: State,
-  grace: Duration,
+  grace: Duration?,
   now: Moment,
 ) -> ProofOnly<Bool> {
   claim result
