@@ -5,11 +5,12 @@ import ./scenes {
 
 with scenarios
 
+const only_february = `[{"period":"2027-02","is_closed":false,"cutoff":"2027-03-03T00:00:00.000Z"}]`
+
 test "a period closes by itself at its cutoff, and stays closed" {
   with_server(() => {
     olga = operator()
-    expect olga.get("/periods").json_at("periods")
-      == `[{"period":"2027-02","is_closed":false,"cutoff":"2027-03-03T00:00:00.000Z"}]`
+    expect olga.get("/periods").json_at("periods") == only_february
 
     move_clock_to("2027-03-02T23:59:50Z")
     wait(9s)
@@ -67,5 +68,39 @@ test "a start with CUTOFF_HOURS missing or blank keeps the saved value" {
 
     start_with("CUTOFF_HOURS=48")
     expect operator().get("/periods").json_at("periods.0.is_closed") == "true"
+  })
+}
+
+test "a clock that jumps years ahead closes nothing, and billing goes on when it comes back" {
+  with_new_data(() => {
+    start_with("")
+    meter = install(operator(), "m1")
+    r1 = Usage { id: "r1", at: "2027-02-27T00:00:00Z", quantity: 5 }
+    move_clock_to("2037-03-10T00:00:00Z")
+    for is_restarted in [false, true] {
+      if is_restarted {
+        kill()
+        start_with("")
+      }
+
+      wait(5m)
+      olga = operator()
+      expect olga.get("/periods").json_at("periods") == only_february
+      expect olga.get("/periods").json_at("clock_in_doubt") == "true"
+      expect olga.get("/periods/2027-02/invoice.csv").status() == 409
+
+      refused = upload(meter, [r1])
+      expect refused.status() == 503 and refused.text_at("error") == "clock_in_doubt"
+      expect olga.get("/meters/m1/records/r1").status() == 404
+    }
+
+    move_clock_to("2027-03-02T00:00:00Z")
+    olga = operator()
+    expect olga.get("/periods").json_at("clock_in_doubt") == "false"
+    expect upload(meter, [r1]).json_at("results.0")
+      == `{"id":"r1","outcome":"counted","billed_in":"2027-02"}`
+
+    scenes.pass_cutoff("2027-03-03T00:00:00Z")
+    expect scenes.invoice(olga, "2027-02")[1..] == ["2027-02,usage,ann,m1,5,2027-02,,"]
   })
 }
