@@ -1,6 +1,7 @@
 // The stored data, and the rules that every change to it has to follow.
 import server/saved_state { Tx }
 import server/store
+import ./access
 import ./calendar { Calendar, Period, is_during, period_of }
 import ./meter { Balance, Meter, Total }
 import ./names { CustomerId, MeterId, RecordId }
@@ -39,6 +40,16 @@ pub State is saved_state.Stored {
     kept_closes_on_time = tx.keeps_rule("no period closes before its cutoff", closes_on_time)
     proved require kept_closes_on_time
 
+    // A wrong clock meets that rule too. So a period closes by itself only if it's the only one
+    // that's due, which also keeps a run of changes from closing them one by one.
+    is_up_to_date = first_open >= calendar.open_by_clock(tx.now)
+    closes_alone = first_open == before.calendar.first_open
+      or not before.calendar.has_started()
+      or (before.calendar.first_open.months_until(first_open) == 1 and is_up_to_date)
+      or tx.role >= access.operator_role
+    kept_closes_alone = tx.keeps_rule("only an operator closes two periods at once", closes_alone)
+    proved require kept_closes_alone
+
     // A job has no caller either, so main.stet also keeps `set_grace` away from those.
     grace_stays = calendar.grace == before.calendar.grace or tx.user_id == ""
     kept_grace_stays = tx.keeps_rule("no caller changes the grace time", grace_stays)
@@ -65,7 +76,6 @@ pub State is saved_state.Stored {
     kept_resends_stay = tx.keeps_rule("a resend is never forgotten", resends_stay)
     proved require kept_resends_stay
 
-    is_up_to_date = first_open >= calendar.open_by_clock(tx.now)
     placed = records.all_changes(before.records, ((meter, _), _, now) => {
       if now is some(record) {
         is_up_to_date and is_placed(meter, record, first_open)

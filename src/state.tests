@@ -30,13 +30,18 @@ fn add(edit state: State, id: RecordId, record: Record) {
 }
 
 // Returns the name of the rule that the edit breaks. March is the first open period before it.
-fn broken_rule(make_edit: fn(edit State), when: Moment = now(), caller: Str = "") -> Text? {
+fn broken_rule(
+  make_edit: fn(edit State),
+  when: Moment = now(),
+  caller: Str = "",
+  role: Int = 0,
+) -> Text? {
   var before = State {}
   before.calendar.set_grace(48h, now())
   before.meters.insert("m1", Meter { customer: "ann" })
   add(edit before, "r0", new_record("2027-02", "2027-02"))
   before.resends.put(conflict_key(), conflict())
-  var after = copy before, tx = saved_state.fake_tx(caller, when)
+  var after = copy before, tx = saved_state.fake_tx(caller, when, role)
   make_edit(edit after)
   saved_state.run_rules(before, after, edit tx)
   "{try tx.broken_rule}"
@@ -47,6 +52,16 @@ test "periods close in order, at their cutoffs" {
     == "a closed period never opens again"
   expect broken_rule(state => state.calendar.close_due(at("2027-04-03T00:00:00Z")))
     == "no period closes before its cutoff"
+}
+
+test "with two periods due, only an operator closes either" {
+  (april, may) = (at("2027-04-03T00:00:00Z"), at("2027-05-03T00:00:00Z"))
+  rule = "only an operator closes two periods at once"
+  role = each(0, access.billing_role)
+  expect broken_rule(state => state.calendar.close_due(april), may, role: role) == rule
+  expect broken_rule(state => state.calendar.close_due(may), may, role: role) == rule
+  expect broken_rule(state => state.calendar.close_due(may), may, role: access.operator_role)
+    is none
 }
 
 test "a change can't close a period by shortening the grace time" {
