@@ -3,7 +3,6 @@
 ## Open questions about the spec
 
 - **Can a meter move to another customer, or a wrong record be corrected?** The spec doesn't say, so neither can be done.
-- **Should a person confirm a cutoff?** Here the machine's clock decides, and closing is final. A clock that jumps months ahead closes those months for good, and their usage then waits as adjustments in the first month that's open.
 - **Should staff hear of records that were refused?** Here a `too_early` record, or a batch with a malformed one, isn't kept. So a meter whose clock is days fast gets 200, and goes unbilled unless it reads the outcomes and resends.
 
 ## Rules that must always hold
@@ -17,6 +16,7 @@
 7. A period never closes before its cutoff, and once it has closed its invoice is always there, with my meter's usage and each of its adjustments exactly once.
 8. Every resend is kept for staff to see, so a conflict never goes unheard of.
 9. A cutoff moves only when the owner gives a new value for it.
+10. After the first start, two periods never close at once unless an operator confirms it.
 
 ## Other rules that a user would notice
 
@@ -26,6 +26,8 @@
 - The console is the operator's JSON routes, with no web page.
 - An invoice line has a quantity and no price.
 - A record is late from the instant of the cutoff, by the server's clock when the record is saved.
+- While the clock is in doubt, an upload gets 503 even if it's malformed or its meter has no allowance left. A bad key still gets 401, and a body that's too large 413.
+- Doubt is judged by the `CUTOFF_HOURS` that a start gives. If that puts the clock in doubt, the value is saved and nothing closes, not even a period that was due by the old value.
 - A period's invoice can be downloaded only once it has closed. Until then the reply is 409.
 - Periods whose cutoffs passed before the server's first start are closed and have no invoice, so their records become adjustments. That usage is billed however old it is, even if an earlier system billed it.
 - An invoice has no line for a meter with no records billed in that period. A meter with only adjustments has a usage line of 0.

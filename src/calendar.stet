@@ -39,15 +39,22 @@ pub proof fn is_due_from_cutoff(calendar: Calendar, period: Period, next: Period
   claim (period < calendar.open_by_clock(now)) == (now >= cutoff_of(period, calendar.grace))
 }
 
-pub type Status = open_until(Moment) | closed_at(Moment)
+// The clock is in doubt just while it's at or past the cutoffs of both earliest open periods.
+pub proof fn is_in_doubt_from_second_cutoff(
+  calendar: Calendar,
+  second: Period,
+  third: Period,
+  now: Moment,
+) {
+  require calendar.has_started(), 0s <= calendar.grace <= 24h * 366
+  require calendar.first_open.months_until(second) == 1, second.months_until(third) == 1
 
-pub data StatusIndexes { cutoff: store.Due }
-
-pub StatusIndexes is store.Indexes<Period, Status> {
-  fn add_keys(edit self, _period: Period, status: Status) {
-    if status is :open_until(cutoff) { @cutoff.add(cutoff) }
-  }
+  claim calendar.is_in_doubt(now)
+    == (now >= cutoff_of(calendar.first_open, calendar.grace)
+      and now >= cutoff_of(second, calendar.grace))
 }
+
+pub type Status = open_until(Moment) | closed_at(Moment)
 
 pub type Calendar {
   // Every earlier period is closed, and every later one is open.
@@ -55,7 +62,7 @@ pub type Calendar {
   pub readonly grace: Duration = 0s,
 
   // The periods from the server's first start through `first_open`.
-  pub readonly periods: store.Table<Period, Status, store.InMemory, StatusIndexes> = store.Table(),
+  pub readonly periods: store.Table<Period, Status> = store.Table(),
 }
 
 pub Calendar is store.Tables
@@ -70,8 +77,33 @@ pub fn Calendar.is_closed(self, period: Period) -> Bool { period < @first_open }
 // The earliest period whose cutoff is still to come.
 pub fn Calendar.open_by_clock(self, now: Moment) -> Period { period_of(now - @grace) }
 
-// Closes every period whose cutoff has come.
+// How many open periods' cutoffs have come.
+pub fn Calendar.count_due(self, now: Moment) -> Int {
+  max(@first_open.months_until(@open_by_clock(now)), 0)
+}
+
+// Two periods are never due together while the server runs on a good clock.
+pub fn Calendar.is_in_doubt(self, now: Moment) -> Bool { @has_started() and @count_due(now) >= 2 }
+
+// While the clock is in doubt, this is the latest period whose cutoff has come.
+pub fn Calendar.doubted_through(self, now: Moment) -> Period? {
+  if @is_in_doubt(now) { @open_by_clock(now).plus_months(-1) } else { none }
+}
+
+// Closes the earliest open period if its cutoff has come, unless the clock is in doubt.
 pub fn Calendar.close_due(edit self, now: Moment) {
+  claim @grace == old @grace
+  claim if (old self).is_in_doubt(now) {
+    identical(self, old self)
+  } else {
+    @first_open == max(old @first_open, @open_by_clock(now))
+  }
+
+  if not @is_in_doubt(now) { @close_all_due(now) }
+}
+
+// `State.rules` lets only an operator or the first start close several.
+pub fn Calendar.close_all_due(edit self, now: Moment) {
   claim @grace == old @grace
   claim @first_open == max(old @first_open, @open_by_clock(now))
 
@@ -103,16 +135,19 @@ pub fn Calendar.close_due(edit self, now: Moment) {
 
 const new_data_grace = 48h
 
-// A new grace time moves the cutoffs of open periods, and never opens a closed one. This closes
-// only the periods that are due by both the old time and the new one.
+// A new grace time moves the cutoffs of open periods, and never opens a closed one. Only the first
+// start closes any here, since the new time may be what puts the clock in doubt.
 pub fn Calendar.set_grace(edit self, given: Duration?, now: Moment) {
   claim if given is some(value) { @grace == value }
   claim if given is none and (old self).has_started() { @grace == old @grace }
   claim @periods.row(@first_open) == some(:open_until(cutoff_of(@first_open, @grace)))
 
   grace = given else if @has_started() { @grace } else { new_data_grace }
-  @grace = max(@grace, grace)
-  @close_due(now)
+  if not @has_started() {
+    @grace = max(@grace, grace)  // A change can't bring a cutoff forward for itself.
+    @close_all_due(now)
+  }
+
   @grace = grace
   @schedule_cutoff()
 }

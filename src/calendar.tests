@@ -29,10 +29,20 @@ test "a period closes at its cutoff, and not a moment sooner" {
   }
 }
 
-test "after months of downtime, every period that was due closes" {
+test "from the second cutoff on, the clock is in doubt and nothing closes" {
+  var calendar = started("2027-01-15T00:00:00Z")
+  second_cutoff = at("2027-03-03T00:00:00Z")
+  expect not calendar.is_in_doubt(second_cutoff - 1us)
+
+  now = each(second_cutoff, at("2037-03-10T00:00:00Z"), at("9999-12-31T00:00:00Z") + 24h * 400)
+  calendar.close_due(now)
+  expect calendar.is_in_doubt(now) and calendar.first_open == month("2027-01")
+}
+
+test "closing after months of downtime gives each period that was due a row" {
   var calendar = started("2027-01-15T00:00:00Z")
   now = at("2027-04-02T00:00:00Z")
-  calendar.close_due(now)
+  calendar.close_all_due(now)
   expect calendar.periods.all().to_list() == [
     (month("2027-01"), :closed_at(now)),
     (month("2027-02"), :closed_at(now)),
@@ -55,7 +65,7 @@ fn allows(make_edit: fn(edit Calendar)) -> Bool {
   before.close_due(at("2027-02-03T00:00:00Z"))
   var after = copy before
   now = at("2027-04-03T00:00:00Z")
-  after.close_due(now)
+  after.close_all_due(now)
   make_edit(edit after)
   after.keeps_rows_of(before, now)
 }

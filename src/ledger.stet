@@ -28,6 +28,8 @@ pub fn receive(
   batch: [SentRecord],
   now: Moment,
 ) -> List<Outcome> {
+  require not state.calendar.is_in_doubt(now)
+
   claim result.size == batch.size
   claim every i, sent in batch { is_true_of(state, sender.meter, sent, result[i], now) }
 

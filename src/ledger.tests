@@ -61,6 +61,7 @@ test "a record is late from the instant of the cutoff" {
 
 test "while two periods are open, an adjustment lands in the earlier" {
   var state = new_state()
+  state.calendar.close_due(at(cutoff))
   now = "2027-05-02T00:00:00Z"
   expect send(edit state, "r1", february, now) == :deferred(month("2027-04"))
   expect send(edit state, "r2", "0000-01-01T00:00:00Z", now) == :deferred(month("2027-04"))

@@ -1,7 +1,8 @@
 // Closes each period at its cutoff, and lists the periods for staff.
 import json { Json }
+import logging
+import tasks
 import server/http { Request }
-import server/jobs
 import server/rules
 import server/verbs { Verbs }
 import ./access { Reader }
@@ -10,16 +11,37 @@ import ./state { database }
 
 pub fn add_routes(edit router: http.Router<Text>) {
   router.read("GET /periods", list)
-  router.background(
-    () => jobs.when_due(
-      database,
-      state => state.calendar.periods.times(it => it.cutoff),
-      (state, tx, _) => {
-        tx.allow_when_full()
-        state.calendar.close_due(tx.now)
-      },
-    )
-  )
+  router.background(() => watch_clock())
+}
+
+// `jobs.when_due` won't do here. It backs off while the clock is in doubt, so a period would close
+// late once the clock came back.
+fn watch_clock() {
+  var warned_of: Period? = none
+  loop {
+    now = Clock.now()
+    if database.state().calendar.count_due(now) == 1 { close_due() }
+
+    doubted = database.state().calendar.doubted_through(now)
+    if doubted != warned_of and doubted is some(through) { warn_of_doubt(now, through) }
+    warned_of = doubted
+
+    // A cutoff is on a whole second.
+    if tasks.sleep(1s - 1ms * now.ms().floor_mod(1_000)) is not :woke { return }
+  }
+}
+
+fn warn_of_doubt(now: Moment, through: Period) {
+  logging.error("clock_in_doubt: it says {now}, so every period through {through} is due")
+  logging.error("clock_in_doubt: none will close by itself, and uploads get 503")
+  logging.error("clock_in_doubt: if the clock or CUTOFF_HOURS is wrong, correct it")
+}
+
+fn close_due() {
+  database.change(rules.no_caller(), (state, tx) => {
+    tx.allow_when_full()
+    state.calendar.close_due(tx.now)
+  })
 }
 
 // Call this before serving. An ordinary restart saves nothing, so it works on a full disk.
@@ -28,7 +50,7 @@ pub fn set_grace(given: Duration?) {
   database.change(rules.no_caller(), (state, tx) => state.calendar.set_grace(given, tx.now))
 
   // A change that shortens the grace time can't also close a period by it.
-  database.change(rules.no_caller(), (state, tx) => state.calendar.close_due(tx.now))
+  close_due()
 }
 
 data PeriodView is Json {
@@ -38,15 +60,16 @@ data PeriodView is Json {
   closed_at: Moment? = none,
 }
 
-data PeriodList is Json { periods: List<PeriodView> }
+data PeriodList is Json { periods: List<PeriodView>, clock_in_doubt: Bool }
 
 fn list(_: Reader, request: Request) -> PeriodList {
+  now = Clock.now()
   database.read(request, state => {
     periods = state.calendar.periods.all().map(row => match row.value() {
       :open_until(cutoff) => PeriodView { period: row.key(), is_closed: false, cutoff }
       :closed_at(closed_at) => PeriodView { period: row.key(), is_closed: true, closed_at }
     })
 
-    PeriodList { periods }
+    PeriodList { periods, clock_in_doubt: state.calendar.is_in_doubt(now) }
   })
 }

@@ -1,4 +1,4 @@
-import server/scenarios { kill, move_clock, start, wait }
+import server/scenarios { checkpoint, kill, move_clock, start, wait }
 import ./scenes {
   Usage, install, move_clock_to, operator, start_with, upload, with_new_data, with_server,
 }
@@ -102,5 +102,40 @@ test "a clock that jumps years ahead closes nothing, and billing goes on when it
 
     scenes.pass_cutoff("2027-03-03T00:00:00Z")
     expect scenes.invoice(olga, "2027-02")[1..] == ["2027-02,usage,ann,m1,5,2027-02,,"]
+  })
+}
+
+test "after an outage, one period closes by itself and two don't" {
+  (back_at, is_in_doubt) = each(("2027-04-02T23:00:00Z", false), ("2027-04-03T00:00:00Z", true))
+  with_new_data(() => {
+    start_with("")
+    kill()
+    move_clock_to(back_at)
+    since = checkpoint()
+    start_with("")
+    list = operator().get("/periods")
+    expect list.json_at("clock_in_doubt") == "{is_in_doubt}"
+    expect list.json_at("periods.0.is_closed") == "{not is_in_doubt}"
+
+    wait(1m)
+    expect since.log_lines().count(line => line.contains("is wrong, correct it"))
+      == if is_in_doubt { 1 } else { 0 }
+  })
+}
+
+test "a lower CUTOFF_HOURS that puts the clock in doubt closes nothing, and can be taken back" {
+  with_new_data(() => {
+    start_with("CUTOFF_HOURS=240")
+    kill()
+    move_clock_to("2027-04-05T00:00:00Z")  // By the old value, only February is due.
+    start_with("CUTOFF_HOURS=48")
+    olga = operator()
+    expect olga.get("/periods").json_at("periods") == only_february
+    expect olga.get("/periods").json_at("clock_in_doubt") == "true"
+
+    kill()
+    start_with("CUTOFF_HOURS=240")
+    expect olga.get("/periods").json_at("clock_in_doubt") == "false"
+    expect olga.get("/periods").text_at("periods.1.cutoff") == "2027-04-11T00:00:00.000Z"
   })
 }

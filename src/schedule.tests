@@ -14,8 +14,16 @@ table Setting | text: Str          | hours: Int? {
   forty_days  | "CUTOFF_HOURS=960" | 960
 }
 
-// Where the clock goes. A start takes a moment, so `before_cutoff` leaves it a minute.
-type Jump = stay | back_a_week | on_a_week | before_cutoff | to_cutoff | on_a_year
+// Where the clock goes. A start takes a moment, so "before" leaves it a minute.
+type Jump =
+  | stay
+  | back_a_week
+  | on_a_week
+  | before_cutoff
+  | to_cutoff
+  | before_next_cutoff
+  | to_next_cutoff
+  | on_a_year
 
 type Step = while_running(Jump) | restart(Jump, Setting)
 type Steps = List<Step> where it.size <= 8
@@ -42,8 +50,14 @@ fn Model.jump(edit self, jump: Jump) {
     :on_a_week => @now + 24h * 7
     :before_cutoff => @cutoff(@first_open) - 1m
     :to_cutoff => @cutoff(@first_open)
+    :before_next_cutoff => @cutoff(after(@first_open)) - 1m
+    :to_next_cutoff => @cutoff(after(@first_open))
     :on_a_year => @now + 24h * 365
   }
+}
+
+fn Model.is_in_doubt(self) -> Bool {
+  @now >= @cutoff(@first_open) and @now >= @cutoff(after(@first_open))
 }
 
 fn Model.close_due(edit self) {
@@ -54,6 +68,7 @@ fn Model.close_due(edit self) {
 }
 
 fn compare(model: Model, list: Reply) {
+  expect list.json_at("clock_in_doubt") == "{model.is_in_doubt()}"
   expect list.int_at("periods.size") == model.closed.size + 1
   for i, period in model.closed + [model.first_open] {
     expect list.text_at("periods.{i}.period") == "{period}"
@@ -84,7 +99,7 @@ test "periods close as a plain model says" (first: Setting, steps: Steps) with s
         }
       }
 
-      model.close_due()
+      if not model.is_in_doubt() { model.close_due() }
       compare(model, operator().get("/periods"))
     }
   })

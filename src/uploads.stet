@@ -1,4 +1,5 @@
 // The one route that a meter's key can use.
+import error
 import json { Json }
 import system
 import server/http { Request, Response, SignedIn }
@@ -6,7 +7,7 @@ import server/rate
 import server/rules
 import server/verbs { Verbs }
 import ./access
-import ./calendar { Period }
+import ./calendar { Calendar, Period }
 import ./ledger { Outcome, Sender, SentRecord }
 import ./state { State, database }
 
@@ -33,19 +34,45 @@ const allowance = rate.Rate {
 }
 
 // A batch is one change, so it's saved whole or not at all.
-fn upload(caller: SignedIn<Text>, request: Request, sent: Upload) -> Response {
+fn upload(caller: SignedIn<Text>, request: Request, body: http.Later<Upload>) -> Response {
   sender = access.sender(database.members(), caller)
-  rate.enforce(allowance, sender.meter, sent.records.size)
+  refuse_in_doubt(database.state().calendar, Clock.now())
+  batch = body.read().records
+  charge = rate.try_charge(allowance, sender.meter, batch.size)
+    else fail rate.over_limit_error(allowance, sender.meter, batch.size)
 
   // The records' own ids make a retry safe, and unlike an idempotency key they never expire.
-  database.write(request, rules.caller(caller).ignore_idempotency_key(), (state, tx) => {
-    save(edit state, sender, sent.records, tx.now)
-  })
+  response = database.write(request, rules.caller(caller).ignore_idempotency_key(), (state, tx) => {
+    save(edit state, sender, batch, tx.now)
+  }) catch e {
+    // The clock may have jumped while the change waited for its turn.
+    if e.code == "clock_in_doubt" {
+      rate.refund(allowance, take charge)
+    } else {
+      rate.commit(take charge)
+    }
+
+    fail e
+  }
+
+  rate.commit(take charge)
+  response
+}
+
+// Nobody can say which period a record belongs in until the doubt ends, so the meter has to resend.
+fn refuse_in_doubt(calendar: Calendar, now: Moment) {
+  if calendar.is_in_doubt(now) {
+    fail error.unavailable("the clock is in doubt", code: "clock_in_doubt")
+  }
 }
 
 // privacy.stet proves that this reply doesn't depend on other meters, so keep all that an upload
 // reads from the state in here.
 pub fn save(edit state: State, sender: Sender, batch: [SentRecord], now: Moment) -> Response {
+  claim fails == (old state).calendar.is_in_doubt(now)
+  claim if fails { identical(state, old state) }
+
+  refuse_in_doubt(state.calendar, now)
   outcomes = ledger.receive(edit state, sender, batch, now)
   reply(batch, outcomes)
 }

@@ -34,7 +34,11 @@ test "a resend under a new key is merged, and the old key is refused" {
     _ = olga.delete("/meters/m1/key")
     expect scenes.upload(second, [february("c")]).status() == 401
     third = scenes.with_key("m1", olga.post("/meters/m1/key", ""))
-    move_clock(24h * 400)
+    for _ in 0..20 {
+      move_clock(24h * 20)
+      wait(3s)
+    }
+
     expect outcomes(scenes.upload(third, [february("a"), february("c")])) == ["merged", "deferred"]
   })
 }
