@@ -36,6 +36,7 @@ In another shell, register a meter, send a record, rotate the key and send the r
 Closing is final, and the service can't know the true time. So the clock is *in doubt* while it's at or past the cutoffs of both of the two earliest open periods, whether it jumped, the server was down that long, or `CUTOFF_HOURS` was lowered. Until that ends, no period closes by itself, and an upload gets 503 `clock_in_doubt`, saves nothing and uses no allowance. All that staff can do still works, `GET /periods` has `"clock_in_doubt": true`, and the log says what to do.
 
 - If the clock is wrong, correct it, and all goes on without a restart. If `CUTOFF_HOURS` is, restart with the right value.
+- If both are right, an operator sends `POST /periods/close` with `{"through": "2027-04"}`, naming the latest period whose cutoff has passed. That closes every period through it, for good. Any other period gets 409 `wrong_period`, and asking when there's no doubt gets 409 `not_in_doubt`.
 
 This has two limits: a shorter jump can still close one period early, and the clock at the very first start is trusted.
 
@@ -51,6 +52,7 @@ Callers send `Authorization: Bearer` with a login's token or a meter's key. An o
 | | `POST /meters/:meter/key/rotate` | Replaces the key |
 | | `DELETE /meters/:meter/key` | Withdraws the key |
 | | `POST /staff`, `GET /staff`, `DELETE /staff/:id` | Adds billing staff with `{name, password}`, lists staff, or removes someone |
+| | `POST /periods/close` | Takes `{through}` while the clock is in doubt, and returns what `GET /periods` then does |
 | Billing staff | `GET /periods` | Each period's cutoff, or when it closed, and `clock_in_doubt` |
 | | `GET /periods/2027-02/invoice.csv` | A closed period's invoice lines: a `usage` line for each meter, and then an `adjustment` line for each late record |
 | | `GET /meters` | The meters, with their customers and their keys' ids |

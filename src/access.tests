@@ -17,7 +17,11 @@ fn set_up_customer(name: Str) -> Customer {
     people: [meter],
     staff: [olga, clerk],
     staff_only: ["/meters/*", "/periods/*", "/conflicts", "/staff/*", "/logout", "/password"],
-    refused: [(clerk, "POST DELETE /meters/*"), (clerk, "/staff/*")],
+    refused: [
+      (clerk, "POST DELETE /meters/*"),
+      (clerk, "/staff/*"),
+      (clerk, "POST /periods/close"),
+    ],
   }
 }
 

@@ -102,8 +102,22 @@ pub fn Calendar.close_due(edit self, now: Moment) {
   if not @is_in_doubt(now) { @close_all_due(now) }
 }
 
-// `State.rules` lets only an operator or the first start close several.
-pub fn Calendar.close_all_due(edit self, now: Moment) {
+// Ends a doubt by taking the clock to be right. Naming the latest period that's due shows that the
+// operator means all that will close. Returns false if that isn't `through`, or there's no doubt.
+pub fn Calendar.confirm(edit self, through: Period, now: Moment) -> Bool {
+  claim result == ((old self).is_in_doubt(now) and through.months_until(@open_by_clock(now)) == 1)
+  claim if result {
+    through.months_until(@first_open) == 1 and not @is_in_doubt(now)
+  } else {
+    identical(self, old self)
+  }
+
+  if @doubted_through(now) != through { return false }
+  @close_all_due(now)
+  true
+}
+
+fn Calendar.close_all_due(edit self, now: Moment) {
   claim @grace == old @grace
   claim @first_open == max(old @first_open, @open_by_clock(now))
 

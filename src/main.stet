@@ -27,6 +27,9 @@ fn add_routes(edit router: http.Router<Text>) {
   // No route or job moves a cutoff. Only CUTOFF_HOURS does, as the server starts.
   claim never uses calendar.Calendar.set_grace
 
+  // `State.rules` would let any of an operator's routes close several periods.
+  claim never uses calendar.Calendar.confirm except [periods.confirm]
+
   staff.add_routes(edit router)
   console.add_routes(edit router)
   uploads.add_routes(edit router)

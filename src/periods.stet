@@ -1,16 +1,19 @@
-// Closes each period at its cutoff, and lists the periods for staff.
+// Closes each period at its cutoff, or on an operator's word if the clock is in doubt, and lists
+// the periods for staff.
+import error
 import json { Json }
 import logging
 import tasks
-import server/http { Request }
+import server/http { Request, Response }
 import server/rules
 import server/verbs { Verbs }
-import ./access { Reader }
-import ./calendar { Period }
+import ./access { Operator, Reader }
+import ./calendar { Calendar, Period }
 import ./state { database }
 
 pub fn add_routes(edit router: http.Router<Text>) {
   router.read("GET /periods", list)
+  router.write("POST /periods/close", confirm)
   router.background(() => watch_clock())
 }
 
@@ -35,6 +38,7 @@ fn warn_of_doubt(now: Moment, through: Period) {
   logging.error("clock_in_doubt: it says {now}, so every period through {through} is due")
   logging.error("clock_in_doubt: none will close by itself, and uploads get 503")
   logging.error("clock_in_doubt: if the clock or CUTOFF_HOURS is wrong, correct it")
+  logging.error("clock_in_doubt: if both are right, POST /periods/close through {through}")
 }
 
 fn close_due() {
@@ -62,14 +66,38 @@ data PeriodView is Json {
 
 data PeriodList is Json { periods: List<PeriodView>, clock_in_doubt: Bool }
 
+fn PeriodList.of(calendar: Calendar, now: Moment) -> PeriodList {
+  periods = calendar.periods.all().map(row => match row.value() {
+    :open_until(cutoff) => PeriodView { period: row.key(), is_closed: false, cutoff }
+    :closed_at(closed_at) => PeriodView { period: row.key(), is_closed: true, closed_at }
+  })
+
+  PeriodList { periods, clock_in_doubt: calendar.is_in_doubt(now) }
+}
+
 fn list(_: Reader, request: Request) -> PeriodList {
   now = Clock.now()
-  database.read(request, state => {
-    periods = state.calendar.periods.all().map(row => match row.value() {
-      :open_until(cutoff) => PeriodView { period: row.key(), is_closed: false, cutoff }
-      :closed_at(closed_at) => PeriodView { period: row.key(), is_closed: true, closed_at }
-    })
+  database.read(request, state => PeriodList.of(state.calendar, now))
+}
 
-    PeriodList { periods, clock_in_doubt: state.calendar.is_in_doubt(now) }
+data Confirmation is Json { through: Period }
+
+pub fn confirm(operator: Operator, request: Request, confirmation: Confirmation) -> Response {
+  database.write(request, operator.caller, (state, tx) => {
+    // `State.rules` goes by this role, and its proof can't see the handler's caller.
+    if tx.role < access.operator_role { panic("the caller is an operator") }
+    tx.allow_when_full()
+    if not state.calendar.is_in_doubt(tx.now) {
+      fail error.conflict("the clock isn't in doubt", code: "not_in_doubt")
+    }
+
+    if not state.calendar.confirm(confirmation.through, tx.now) {
+      fail error.conflict(
+        "that isn't the latest period whose cutoff has passed",
+        code: "wrong_period",
+      )
+    }
+
+    http.json_of(200, PeriodList.of(state.calendar, tx.now))
   })
 }

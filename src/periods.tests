@@ -1,6 +1,8 @@
+import tasks
 import server/scenarios { checkpoint, kill, move_clock, start, wait }
 import ./scenes {
-  Usage, install, move_clock_to, operator, start_with, upload, with_new_data, with_server,
+  Usage, close_through, install, move_clock_to, operator, start_with, upload, with_new_data,
+  with_server,
 }
 
 with scenarios
@@ -116,6 +118,7 @@ test "after an outage, one period closes by itself and two don't" {
     list = operator().get("/periods")
     expect list.json_at("clock_in_doubt") == "{is_in_doubt}"
     expect list.json_at("periods.0.is_closed") == "{not is_in_doubt}"
+    expect close_through(operator(), "2027-02").status() == 409
 
     wait(1m)
     expect since.log_lines().count(line => line.contains("is wrong, correct it"))
@@ -137,5 +140,57 @@ test "a lower CUTOFF_HOURS that puts the clock in doubt closes nothing, and can 
     start_with("CUTOFF_HOURS=240")
     expect olga.get("/periods").json_at("clock_in_doubt") == "false"
     expect olga.get("/periods").text_at("periods.1.cutoff") == "2027-04-11T00:00:00.000Z"
+  })
+}
+
+test "an operator ends a doubt by naming the latest period that's due" {
+  with_new_data(() => {
+    start_with("")
+    meter = install(operator(), "m1")
+    _ = scenes.hire(operator(), "bea")
+    _ = upload(meter, [scenes.february("r1", 5)])
+    kill()
+    move_clock_to("2027-05-10T00:00:00Z")
+    since = checkpoint()
+    start_with("")
+    olga = operator()
+    for period in ["2027-01", "2027-02", "2027-03", "2027-05", "9999-12"] {
+      expect close_through(olga, period).status() == 409
+    }
+
+    expect close_through(olga, "2027-13").status() == 400
+    expect close_through(scenes.log_in("bea"), "2027-04").status() == 403
+    expect olga.get("/periods").json_at("periods") == only_february
+    expect since.was_logged("POST /periods/close through 2027-04")
+
+    closed = close_through(olga, "2027-04")
+    expect closed.status() == 200 and closed.body == olga.get("/periods").body
+    expect closed.json_at("clock_in_doubt") == "false" and closed.int_at("periods.size") == 4
+    for i, period in ["2027-02", "2027-03", "2027-04", "2027-05"] {
+      expect closed.text_at("periods.{i}.period") == period
+      expect closed.json_at("periods.{i}.is_closed") == "{i < 3}"
+    }
+
+    expect close_through(olga, "2027-04").status() == 409
+    expect scenes.invoice(olga, "2027-02")[1..] == ["2027-02,usage,ann,m1,5,2027-02,,"]
+    late = Usage { id: "r2", at: "2027-02-28T00:00:00Z", quantity: 7 }
+    expect upload(meter, [late]).json_at("results.0")
+      == `{"id":"r2","outcome":"deferred","billed_in":"2027-05"}`
+  })
+}
+
+test "when confirmations race an upload, one closes the periods and the record waits for it" {
+  with_server(() => {
+    meter = install(operator(), "m1")
+    move_clock_to("2027-05-10T00:00:00Z")
+    olga = operator()
+    replies = simulate(only: [], () => tasks.map_index(3, i => {
+      if i == 0 { upload(meter, [scenes.february("r1")]) } else { close_through(olga, "2027-04") }
+    }))
+
+    expect replies[1..].map(reply => reply.status()).sorted() == [200, 409]
+    expect replies[0].status() == 503 or replies[0].text_at("results.0.billed_in") == "2027-05"
+    expect olga.get("/meters/m1").int_at("balance.pending_adjustments")
+      == if replies[0].status() == 503 { 0 } else { 5 }
   })
 }

@@ -29,6 +29,10 @@ test "a meter can't tell what another meter has sent" {
       expect upload(mine, [record]).status() == 200
     }
 
+    for outsider in [mine, anonymous()] {
+      expect scenes.close_through(outsider, "2027-02").status() == 401
+    }
+
     scenes.pass_cutoff("2027-03-03T00:00:00Z")
     expect upload(mine, [february("d"), february("b")]).status() == 200
     expect upload(mine, [february("b", -1)]).status() == 400

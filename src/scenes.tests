@@ -92,6 +92,10 @@ pub fn pass_cutoff(cutoff: Str) {
   wait(3s)
 }
 
+pub fn close_through(by: TestClient, period: Str) -> Reply {
+  by.post("/periods/close", json.object().put("through", period).finish())
+}
+
 // Returns an invoice's lines.
 pub fn invoice(by: TestClient, period: Str) -> List<Text> {
   reply = by.get("/periods/{period}/invoice.csv")

@@ -3,7 +3,7 @@
 import time { YearMonth }
 import server/scenarios { Reply, kill }
 import ./samples { at, month }
-import ./scenes { move_clock_to, operator, pass_cutoff, start_with, with_new_data }
+import ./scenes { close_through, move_clock_to, operator, pass_cutoff, start_with, with_new_data }
 
 table Setting | text: Str          | hours: Int? {
   missing     | ""                 | none
@@ -25,12 +25,17 @@ type Jump =
   | to_next_cutoff
   | on_a_year
 
-type Step = while_running(Jump) | restart(Jump, Setting)
+// By how many months an operator misses the latest period whose cutoff has passed.
+type Miss = Int where -1 <= it <= 1
+
+type Step = while_running(Jump) | restart(Jump, Setting) | confirm(Miss)
 type Steps = List<Step> where it.size <= 8
 
 type Model { now: Moment, hours: Int, first_open: YearMonth, closed: List<YearMonth> = [] }
 
-fn after(period: YearMonth) -> YearMonth { period.plus_months(1) else panic("it's the year 9999") }
+fn after(period: YearMonth, months: Int = 1) -> YearMonth {
+  period.plus_months(months) else panic("it's the year 9999")
+}
 
 fn Model.cutoff(self, period: YearMonth) -> Moment {
   after(period).first_day().start_of_day() + 1h * @hours
@@ -39,7 +44,7 @@ fn Model.cutoff(self, period: YearMonth) -> Moment {
 fn Model.new(setting: Setting) -> Model {
   now = at("2027-03-01T00:00:00Z")
   var model = Model { now, hours: setting.hours else 48, first_open: month("2026-01") }
-  while now >= model.cutoff(model.first_open) { model.first_open = after(model.first_open) }
+  model.first_open = model.first_open_by_clock()
   model
 }
 
@@ -54,6 +59,12 @@ fn Model.jump(edit self, jump: Jump) {
     :to_next_cutoff => @cutoff(after(@first_open))
     :on_a_year => @now + 24h * 365
   }
+}
+
+fn Model.first_open_by_clock(self) -> YearMonth {
+  var period = month("2026-01")
+  while @now >= @cutoff(period) { period = after(period) }
+  period
 }
 
 fn Model.is_in_doubt(self) -> Bool {
@@ -96,6 +107,12 @@ test "periods close as a plain model says" (first: Setting, steps: Steps) with s
           kill()
           move_clock_to("{model.now}")
           start_with(setting.text)
+        }
+        :confirm(miss) => {
+          through = after(model.first_open_by_clock(), miss - 1)
+          is_right = model.is_in_doubt() and miss == 0
+          expect close_through(operator(), "{through}").status() == if is_right { 200 } else { 409 }
+          if is_right { model.close_due() }
         }
       }
 

@@ -59,9 +59,13 @@ test "with two periods due, only an operator closes either" {
   rule = "only an operator closes two periods at once"
   role = each(0, access.billing_role)
   expect broken_rule(state => state.calendar.close_due(april), may, role: role) == rule
-  expect broken_rule(state => state.calendar.close_all_due(may), may, role: role) == rule
-  expect broken_rule(state => state.calendar.close_all_due(may), may, role: access.operator_role)
-    is none
+  expect broken_rule(state => _ = state.calendar.confirm(month("2027-04"), may), may, role: role)
+    == rule
+  expect broken_rule(
+    state => _ = state.calendar.confirm(month("2027-04"), may),
+    may,
+    role: access.operator_role,
+  ) is none
 }
 
 test "a change can't close a period by shortening the grace time" {
