@@ -1,7 +1,7 @@
 // Runs generated steps on the whole server and on a plain model, and compares them after each one.
 // The model is written from SPEC.md and README.md, and calls none of the server's code.
 import maps
-import server/scenarios { Reply, TestClient, kill, power_loss, start }
+import server/scenarios { Reply, TestClient, kill, move_clock, power_loss, start, wait }
 import ./scenes { Usage, install, invoice, operator, outcomes, rotate, upload, with_server }
 
 type Meter = m1 | m2
@@ -11,7 +11,16 @@ type Month = Int where 1 <= it <= 4  // of 2027
 
 data Sent { meter: Meter, id: Id, month: Month, quantity: Amount }
 
-type Step = send(Sent) | resend_all | rotate_key(Meter) | end_month | pass_cutoff | lose_power
+type Step =
+  | send(Sent)
+  | resend_all
+  | rotate_key(Meter)
+  | end_month
+  | pass_cutoff
+  | lose_power
+  | jump_and_back(Sent)
+  | long_outage
+
 type Steps = List<Step> where it.size <= 12
 
 data Billed { sent: Sent, billed_in: Int }
@@ -117,14 +126,12 @@ fn compare(model: Model, staff: TestClient) {
   }
 }
 
-fn send(edit model: Model, meters: [TestClient], sent: Sent) {
-  usage = Usage {
-    id: sent.id.name,
-    at: "{period(sent.month)}-01T00:00:00Z",
-    quantity: sent.quantity,
-  }
+fn Sent.usage(self) -> Usage {
+  Usage { id: @id.name, at: "{period(@month)}-01T00:00:00Z", quantity: @quantity }
+}
 
-  expect outcomes(upload(meters[Int(sent.meter)], [usage])) == [model.send(sent)]
+fn send(edit model: Model, meters: [TestClient], sent: Sent) {
+  expect outcomes(upload(meters[Int(sent.meter)], [sent.usage()])) == [model.send(sent)]
 }
 
 test "the server agrees with a plain model" (steps: Steps) with scenarios {
@@ -155,6 +162,22 @@ test "the server agrees with a plain model" (steps: Steps) with scenarios {
         :lose_power => {
           power_loss()
           start([])
+        }
+        :jump_and_back(sent) => {
+          move_clock(24h * 3_650)
+          wait(3s)
+          expect upload(meters[Int(sent.meter)], [sent.usage()]).status() == 503
+          move_clock(-24h * 3_650)
+          olga = operator()
+        }
+        :long_outage => {
+          kill()
+          model.first_open += 2
+          model.has_ended = false
+          scenes.move_clock_to("{period(model.first_open)}-03T00:00:00Z")
+          start([])
+          olga = operator()
+          expect scenes.close_through(olga, period(model.first_open - 1)).status() == 200
         }
       }
 

@@ -194,3 +194,26 @@ test "when confirmations race an upload, one closes the periods and the record w
       == if replies[0].status() == 503 { 0 } else { 5 }
   })
 }
+
+test "staff can work while the clock is in doubt, and their work stands when it comes back" {
+  with_server(() => {
+    first_key = install(operator(), "m1")
+    _ = upload(first_key, [scenes.february("r1", 5)])
+    scenes.pass_cutoff("2027-03-03T00:00:00Z")
+    closed = scenes.invoice(operator(), "2027-02")
+
+    scenes.pass_cutoff("2037-03-10T00:00:00Z")
+    olga = operator()
+    _ = scenes.hire(olga, "bea")
+    meters = [scenes.rotate(olga, "m1"), install(olga, "m2")]
+    expect scenes.invoice(scenes.log_in("bea"), "2027-02") == closed
+    expect upload(first_key, [scenes.march("r2")]).status() == 401
+
+    move_clock_to("2027-03-04T00:00:00Z")
+    for meter in meters {
+      expect scenes.outcomes(upload(meter, [scenes.march("r2")])) == ["counted"]
+    }
+
+    expect scenes.log_in("bea").get("/meters/m1").int_at("balance.unbilled") == 5
+  })
+}

@@ -202,3 +202,26 @@ test "resends use up the allowance too" {
     expect scenes.upload(meter, resends[..100]).status() == 429
   })
 }
+
+test "while the clock is in doubt, any batch gets 503, and uses no allowance" {
+  set_time_limit(5m)
+  with_server(() => {
+    meter = install(operator(), "m1")
+    for _ in 0..99 { expect spend(meter, 1_000) == 200 }
+    scenes.move_clock_to("2027-04-03T00:00:10Z")
+    for count in [1_000, 1_000, 0, 1_001] { expect spend(meter, count) == 503 }
+
+    // A change's time stands still through a short step back from the login's. So these pass the
+    // route's first look at the clock, as they would if it jumped just after that.
+    olga = operator()
+    move_clock(-30s)
+    expect olga.get("/periods").json_at("clock_in_doubt") == "false"
+    for _ in 0..2 { expect spend(meter, 1_000) == 503 }
+
+    scenes.move_clock_to("2027-03-02T00:00:00Z")
+    expect spend(meter, 1_000) == 200
+    expect spend(meter, 100) == 429
+    scenes.move_clock_to("2037-03-10T00:00:00Z")
+    expect spend(meter, 100) == 503
+  })
+}
