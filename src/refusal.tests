@@ -1,0 +1,39 @@
+import server/scenarios { Reply, kill }
+import ./scenes {
+  Usage, install, move_clock_to, operator, outcomes, start_with, upload, with_new_data,
+}
+
+with scenarios
+
+// A line for each entry in a page, with its meter, its customer and its two counts.
+fn entries(page: Reply) -> List<Text> {
+  fields = ["meter", "customer", "too_early_records", "malformed_batches"]
+  List.filled_by(page.int_at("refusals.size"), i => {
+    fields.map(name => page.json_at("refusals.{i}.{name}").replace(`"`, ""))[..].join(" ")
+  })
+}
+
+fn r1() -> Usage { Usage { id: "r1", at: "2027-02-27T00:00:00Z", quantity: 5 } }
+fn r2() -> Usage { Usage { id: "r2", at: "2027-03-04T00:00:00Z", quantity: 7 } }
+
+test "staff see each sending of a record that's too early, and it changes no bill" {
+  with_new_data(() => {
+    start_with("")
+    olga = operator()
+    _ = scenes.hire(olga, "bea")
+    (m1, m2) = (install(olga, "m1", "ann"), install(olga, "m2", "bo"))
+    expect outcomes(upload(m1, [r1(), r2()])) == ["counted", "too_early"]
+    move_clock_to("2027-03-02T00:00:00Z")
+    expect outcomes(upload(m1, [r2(), r1(), r2()])) == ["too_early", "merged", "too_early"]
+    expect outcomes(upload(m2, [r1()])) == ["counted"]
+
+    kill()
+    start_with("")
+    seen = scenes.log_in("bea").get("/refusals")
+    expect entries(seen) == ["m1 ann 3 0"] and seen.json_at("next") == "null"
+    expect seen.text_at("refusals.0.last_at").starts_with("2027-03-02T00:00:00")
+    expect seen.text_at("refusals.0.last_reason")
+      == "r2 is dated 2027-03-04T00:00:00.000Z, which is over 24 hours ahead"
+    expect olga.get("/meters/m1").int_at("balance.unbilled") == 5
+  })
+}
