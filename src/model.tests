@@ -32,6 +32,7 @@ type Model {
   has_ended: Bool = true,
   records: Map<(Meter, Id), Billed> = Map(),
   resends: List<Sent> = [],
+  too_early: List<Meter> = [],
 }
 
 fn Model.send(edit self, sent: Sent) -> Text {
@@ -40,7 +41,11 @@ fn Model.send(edit self, sent: Sent) -> Text {
     return if first.sent == sent { "merged" } else { "conflict" }
   }
 
-  if sent.month > @first_open + (if @has_ended { 1 } else { 0 }) { return "too_early" }
+  if sent.month > @first_open + (if @has_ended { 1 } else { 0 }) {
+    @too_early.push(sent.meter)
+    return "too_early"
+  }
+
   @records[(sent.meter, sent.id)] = Billed { sent, billed_in: max(sent.month, @first_open) }
   if sent.month < @first_open { "deferred" } else { "counted" }
 }
@@ -109,6 +114,11 @@ fn compare_resends(model: Model, staff: TestClient) {
   }
 }
 
+fn Model.refusal_lines(self) -> List<Text> {
+  refused = Meter.all.filter(meter => @too_early.has(meter))
+  refused.map(meter => "{meter.name} ann {@too_early.count(it => it == meter)} 0")
+}
+
 fn compare(model: Model, staff: TestClient) {
   open = model.first_open
   for meter in Meter.all {
@@ -121,6 +131,7 @@ fn compare(model: Model, staff: TestClient) {
     expect statement.int_at("balance.unbilled") == model.sum(meter, it => it.sent.month >= open)
   }
 
+  expect scenes.refusal_lines(staff.get("/refusals")) == model.refusal_lines()
   for month in 2..open {
     expect invoice(staff, period(month))[1..].sorted() == model.invoice_lines(month).sorted()
   }

@@ -1,17 +1,10 @@
-import server/scenarios { Reply, kill }
+import server/scenarios { kill }
 import ./scenes {
-  Usage, install, move_clock_to, operator, outcomes, start_with, upload, with_new_data,
+  Usage, install, move_clock_to, operator, outcomes, refusal_lines, start_with, upload,
+  with_new_data,
 }
 
 with scenarios
-
-// A line for each entry in a page, with its meter, its customer and its two counts.
-fn entries(page: Reply) -> List<Text> {
-  fields = ["meter", "customer", "too_early_records", "malformed_batches"]
-  List.filled_by(page.int_at("refusals.size"), i => {
-    fields.map(name => page.json_at("refusals.{i}.{name}").replace(`"`, ""))[..].join(" ")
-  })
-}
 
 fn r1() -> Usage { Usage { id: "r1", at: "2027-02-27T00:00:00Z", quantity: 5 } }
 fn r2() -> Usage { Usage { id: "r2", at: "2027-03-04T00:00:00Z", quantity: 7 } }
@@ -30,7 +23,7 @@ test "staff see each sending of a record that's too early, and it changes no bil
     kill()
     start_with("")
     seen = scenes.log_in("bea").get("/refusals")
-    expect entries(seen) == ["m1 ann 3 0"] and seen.json_at("next") == "null"
+    expect refusal_lines(seen) == ["m1 ann 3 0"] and seen.json_at("next") == "null"
     expect seen.text_at("refusals.0.last_at").starts_with("2027-03-02T00:00:00")
     expect seen.text_at("refusals.0.last_reason")
       == "r2 is dated 2027-03-04T00:00:00.000Z, which is over 24 hours ahead"

@@ -102,3 +102,11 @@ pub fn invoice(by: TestClient, period: Str) -> List<Text> {
   expect reply.status() == 200
   reply.body.lines().map(line => copy line)
 }
+
+// A line for each entry in a page of refusals, with its meter, its customer and its two counts.
+pub fn refusal_lines(page: Reply) -> List<Text> {
+  fields = ["meter", "customer", "too_early_records", "malformed_batches"]
+  List.filled_by(page.int_at("refusals.size"), i => {
+    fields.map(name => page.json_at("refusals.{i}.{name}").replace(`"`, ""))[..].join(" ")
+  })
+}
