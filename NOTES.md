@@ -3,7 +3,6 @@
 ## Open questions about the spec
 
 - **Can a meter move to another customer, or a wrong record be corrected?** The spec doesn't say, so neither can be done.
-- **Should staff hear of records that were refused?** Here a `too_early` record, or a batch with a malformed one, isn't kept. So a meter whose clock is days fast gets 200, and goes unbilled unless it reads the outcomes and resends.
 
 ## Rules that must always hold
 
@@ -17,6 +16,7 @@
 8. Every resend is kept for staff to see, so a conflict never goes unheard of.
 9. A cutoff moves only when the owner gives a new value for it.
 10. After the first start, two periods never close at once unless an operator confirms it.
+11. A refused record or batch changes no bill, and staff can always see that it happened.
 
 ## Other rules that a user would notice
 
@@ -33,6 +33,8 @@
 - An invoice has no line for a meter with no records billed in that period. A meter with only adjustments has a usage line of 0.
 - If an invoice's adjustments don't match its totals, as when the data is damaged, its download gets 500 or is cut short, and the log says why. A client has to throw away a download that didn't end cleanly.
 - A batch has at most 1,000 records, and is saved whole or not at all. One malformed record gets the whole batch a 400.
+- A meter's entry in the refusals stays for good, even once its records have been resent and counted. Of several early records in a batch, the reason names the last.
+- A refusal is saved before its reply is sent. If it can't be, as on a full disk, the upload gets that error instead, and the meter resends.
 - A meter may send 100,000 records at once, and 100,000 more each day, counting resends. Past that it gets 429. A restart resets the allowance, and a new key doesn't. Each meter has its own.
 - A meter has at most one key. Rotating or withdrawing it stops the old one at once. Issuing fails if it has one, and rotating fails if it has none, so if the reply with a new key is lost, rotate.
 - An operator who logged in over ten minutes ago has to send `{"password": …}` to issue or rotate a key.

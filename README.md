@@ -60,10 +60,11 @@ Callers send `Authorization: Bearer` with a login's token or a meter's key. An o
 | | `GET /meters/:meter/records` | Its records |
 | | `GET /meters/:meter/records/:id` | Why a record was counted or deferred, and why each resend was merged |
 | | `GET /conflicts` | Ids that came again with other contents, newest first |
+| | `GET /refusals` | Each meter that has had an upload refused, in order of id |
 | All staff | `POST /login`, `POST /logout`, `POST /password` | The last takes `{password, new_password}` |
 | Anyone | `GET /healthz` | |
 
-Meters, records, resends and conflicts come in pages. Pass a page's `next` as `?from=`, and `limit` for up to 1,000 at a time.
+Meters, records, resends, conflicts and refusals come in pages. Pass a page's `next` as `?from=`, and `limit` for up to 1,000 at a time.
 
 A record's `id` is the meter's own, and has to be the same in every resend. `at` is when the usage took place, in the years 0 to 9999 in UTC. `quantity` is how much was used, and not a running total, as a whole number up to 1,000,000,000. Ids of records, meters and customers have up to 64 letters, digits or `- _ . :`, and start with a letter or digit.
 
@@ -73,7 +74,9 @@ A record's `id` is the meter's own, and has to be the same in every resend. `at`
 | `deferred` | Is new and late, and is an adjustment in the period `billed_in` |
 | `merged` | Had already come, and isn't counted again |
 | `conflict` | Has an id that had already come with another time or quantity. The first stands |
-| `too_early` | Is dated over 24 hours ahead, and isn't stored. It can be sent again later |
+| `too_early` | Is dated over 24 hours ahead, and is only counted in `GET /refusals`. It can be sent again later |
+
+An entry in `GET /refusals` has `meter`, `customer`, `too_early_records`, `malformed_batches`, `last_at` and `last_reason`. The counts are of every sending, repeats too. `last_at` is the server's time of the latest refusal, and `last_reason` has at most 200 characters.
 
 ## What's proved
 

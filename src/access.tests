@@ -12,11 +12,14 @@ fn set_up_customer(name: Str) -> Customer {
   _ = scenes.hire(olga, "{name}-clerk")
   clerk = scenes.log_in("{name}-clerk")
   meter = install(olga, "{name}-meter", name)
-  _ = upload(meter, [february("{name}-a"), february("{name}-a", 6), january("{name}-b")])
+  future = scenes.Usage { id: "{name}-c", at: "2031-01-01T00:00:00Z", quantity: 1 }
+  _ = upload(meter, [february("{name}-a"), february("{name}-a", 6), january("{name}-b"), future])
   Customer {
     people: [meter],
     staff: [olga, clerk],
-    staff_only: ["/meters/*", "/periods/*", "/conflicts", "/staff/*", "/logout", "/password"],
+    staff_only: [
+      "/meters/*", "/periods/*", "/conflicts", "/refusals", "/staff/*", "/logout", "/password",
+    ],
     refused: [
       (clerk, "POST DELETE /meters/*"),
       (clerk, "/staff/*"),

@@ -4,7 +4,8 @@ import json { Json }
 import ./calendar { BillableTime, Period, period_of }
 import ./names { MeterId, RecordId }
 import ./record { Quantity, Reading, Record, ResendKey, Resends, billing_period }
-import ./state { State, is_placed, keeps_resends }
+import ./refusal
+import ./state { State, is_placed, keeps_refusals, keeps_resends }
 
 pub data Sender { meter: MeterId, key_id: Text }
 
@@ -15,7 +16,7 @@ pub type Outcome =
   | deferred(Period)  // It's new and late, and is an adjustment in this period.
   | merged            // It had already come.
   | conflict          // Its id had already come with another reading, which stands.
-  | too_early         // It's dated in the future, so it isn't stored.
+  | too_early         // It's dated in the future, so it's only counted as a refusal.
 
 // A meter's clock may be a little fast. One that's years fast would put usage in a period that
 // nobody will ever invoice.
@@ -52,6 +53,10 @@ pub fn receive(
         + range_list(0, batch.size).count(i => is_resend_under(key, sender, batch[i], result[i]))
   }
 
+  // So is each record that's refused.
+  claim times_too_early(state, sender.meter)
+    == times_too_early(old state, sender.meter) + result.count(told => told is :too_early)
+
   // The job that closes periods can run late, and a record mustn't slip in ahead of it.
   state.calendar.close_due(now)
 
@@ -75,6 +80,9 @@ pub fn receive(
         == times_resent(start, key)
           + range_list(0, done).count(i => is_resend_under(key, sender, batch[i], outcomes[i]))
     }
+
+    invariant times_too_early(state, sender.meter)
+      == times_too_early(start, sender.meter) + outcomes.count(told => told is :too_early)
 
     // `State.rules` needs these three of the whole batch.
     invariant if start.marks_conflicts() { state.marks_conflicts() }
@@ -109,6 +117,9 @@ fn receive_one(edit state: State, sender: Sender, sent: SentRecord, now: Moment)
         + if is_resend_under(key, sender, sent, result) { 1 } else { 0 }
   }
 
+  claim times_too_early(state, sender.meter)
+    == times_too_early(old state, sender.meter) + if result is :too_early { 1 } else { 0 }
+
   reading = Reading { at: sent.at, quantity: sent.quantity }
   if state.records.get((sender.meter, sent.id)) is some(first) {
     is_conflict = first.reading != reading
@@ -120,7 +131,11 @@ fn receive_one(edit state: State, sender: Sender, sent: SentRecord, now: Moment)
     return if is_conflict { :conflict } else { :merged }
   }
 
-  if reading.at > now + max_clock_lead { return :too_early }
+  if reading.at > now + max_clock_lead {
+    reason = "{sent.id} is dated {sent.at}, which is over 24 hours ahead"
+    count_refusal(edit state, sender.meter, :too_early, reason, now)
+    return :too_early
+  }
 
   period = period_of(reading.at)
   billed_in = billing_period(period, state.calendar.first_open)
@@ -138,6 +153,10 @@ fn receive_one(edit state: State, sender: Sender, sent: SentRecord, now: Moment)
   state.meters.put(sender.meter, meter)
   state.records.insert((sender.meter, sent.id), record)
   if record.is_adjustment() { :deferred(billed_in) } else { :counted(billed_in) }
+}
+
+fn count_refusal(edit state: State, meter: MeterId, kind: refusal.Kind, reason: Str, now: Moment) {
+  state.refusals.put(meter, refusal.with_one_more(state.refusals.get(meter), kind, reason, now))
 }
 
 // Whether the stored records bear out what a meter is told.
@@ -200,7 +219,9 @@ spec fn outcome_due(
 
 spec fn leaves_others_alone(before: State, after: State, meter: MeterId) -> Bool {
   (every id: MeterId {
-    id == meter or identical(after.meters.row(id), before.meters.row(id))
+    id == meter
+      or (identical(after.meters.row(id), before.meters.row(id))
+        and identical(after.refusals.row(id), before.refusals.row(id)))
   })
     and every key: (MeterId, RecordId) {
       key.0 == meter or identical(after.records.row(key), before.records.row(key))
@@ -209,6 +230,10 @@ spec fn leaves_others_alone(before: State, after: State, meter: MeterId) -> Bool
 
 spec fn times_resent(state: State, key: (MeterId, RecordId, ResendKey)) -> Int {
   state.resends.row(key)?.times else 0
+}
+
+spec fn times_too_early(state: State, meter: MeterId) -> Int {
+  state.refusals.row(meter)?.too_early_records else 0
 }
 
 spec fn is_resend_under(
@@ -232,6 +257,10 @@ spec fn only_gained_records(before: State, after: State) -> Bool {
     and after.records.has_same_origin(before.records)
     and after.meters.has_same_origin(before.meters)
     and after.resends.has_same_origin(before.resends)
+    and after.refusals.has_same_origin(before.refusals)
+    and every id: MeterId {
+      keeps_refusals(before.refusals.row(id), after.refusals.row(id))
+    }
     and every key: (MeterId, RecordId, ResendKey) {
       keeps_resends(before.resends.row(key), after.resends.row(key))
     }

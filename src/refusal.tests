@@ -28,5 +28,9 @@ test "staff see each sending of a record that's too early, and it changes no bil
     expect seen.text_at("refusals.0.last_reason")
       == "r2 is dated 2027-03-04T00:00:00.000Z, which is over 24 hours ahead"
     expect olga.get("/meters/m1").int_at("balance.unbilled") == 5
+
+    move_clock_to("2027-03-04T00:00:00Z")
+    expect outcomes(upload(m1, [r2()])) == ["counted"]
+    expect olga.get("/refusals").body == seen.body
   })
 }

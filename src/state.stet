@@ -6,10 +6,12 @@ import ./calendar { Calendar, Period, is_during, period_of }
 import ./meter { Balance, Meter, Total }
 import ./names { CustomerId, MeterId, RecordId }
 import ./record { Record, RecordIndexes, ResendIndexes, ResendKey, Resends }
+import ./refusal { Refusals }
 
 pub type State {
   pub calendar: Calendar = Calendar.new(),
   pub meters: store.Table<MeterId, Meter> = store.Table(),
+  pub refusals: store.Table<MeterId, Refusals> = store.Table(),
 
   // A resend may come at any time, so records are kept for good, on disk.
   pub records: store.Table<(MeterId, RecordId), Record, store.OnDisk, RecordIndexes> =
@@ -27,7 +29,7 @@ pub State is saved_state.Stored {
 
   fn rules(before: State, after: State, edit tx: Tx) {
     // A new table won't compile until it's listed here.
-    State { calendar, meters, records, resends } = after
+    State { calendar, meters, refusals, records, resends } = after
     first_open = calendar.first_open
 
     stays_closed = first_open >= before.calendar.first_open
@@ -75,6 +77,10 @@ pub State is saved_state.Stored {
     resends_stay = resends.all_changes(before.resends, (_, was, now) => keeps_resends(was, now))
     kept_resends_stay = tx.keeps_rule("a resend is never forgotten", resends_stay)
     proved require kept_resends_stay
+
+    refusals_stay = refusals.all_changes(before.refusals, (_, was, now) => keeps_refusals(was, now))
+    kept_refusals_stay = tx.keeps_rule("a refusal is never forgotten", refusals_stay)
+    proved require kept_refusals_stay
 
     placed = records.all_changes(before.records, ((meter, _), _, now) => {
       if now is some(record) {
@@ -134,6 +140,13 @@ pub fn keeps_resends(was: Resends?, now: Resends?) -> Bool {
   later.times >= earlier.times
     and later.first_at == earlier.first_at
     and later.is_conflict == earlier.is_conflict
+}
+
+pub fn keeps_refusals(was: Refusals?, now: Refusals?) -> Bool {
+  earlier = was else return true
+  later = now else return false
+  later.too_early_records >= earlier.too_early_records
+    and later.malformed_batches >= earlier.malformed_batches
 }
 
 // Whether `other` has each total that `one` has for a closed period.

@@ -24,6 +24,10 @@ fn conflict() -> Resends {
   Resends { times: 2, first_at: now(), last_at: now(), is_conflict: true }
 }
 
+fn refusals() -> Refusals {
+  Refusals { too_early_records: 2, malformed_batches: 2, last_at: now(), last_reason: "why" }
+}
+
 fn add(edit state: State, id: RecordId, record: Record) {
   state.records.put(("m1", id), record)
   expect state.meters.update("m1", meter => meter.add(record))
@@ -41,6 +45,7 @@ fn broken_rule(
   before.meters.insert("m1", Meter { customer: "ann" })
   add(edit before, "r0", new_record("2027-02", "2027-02"))
   before.resends.put(conflict_key(), conflict())
+  before.refusals.put("m1", refusals())
   var after = copy before, tx = saved_state.fake_tx(caller, when, role)
   make_edit(edit after)
   saved_state.run_rules(before, after, edit tx)
@@ -116,6 +121,17 @@ test "a conflict can't be removed, unmarked, moved or counted down" {
     Resends { ..again, times: 1 },
   )
   expect broken_rule(state => state.resends.put(conflict_key(), edited)) == rule
+}
+
+test "refusals can't be removed or counted down" {
+  rule = "a refusal is never forgotten"
+  again = Refusals { ..refusals(), too_early_records: 3, last_reason: "another" }
+  expect broken_rule(state => state.refusals.put("m1", again)) is none
+  expect broken_rule(state => state.refusals.remove("m1")) == rule
+
+  edited =
+    each(Refusals { ..again, too_early_records: 1 }, Refusals { ..again, malformed_batches: 1 })
+  expect broken_rule(state => state.refusals.put("m1", edited)) == rule
 }
 
 test "a record has only one place" {
