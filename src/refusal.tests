@@ -1,7 +1,7 @@
 import server/scenarios { kill }
 import ./scenes {
-  Usage, install, move_clock_to, operator, outcomes, refusal_lines, start_with, upload,
-  with_new_data,
+  Usage, february, install, move_clock_to, operator, outcomes, refusal_lines, start_with, upload,
+  with_new_data, with_server,
 }
 
 with scenarios
@@ -28,9 +28,46 @@ test "staff see each sending of a record that's too early, and it changes no bil
     expect seen.text_at("refusals.0.last_reason")
       == "r2 is dated 2027-03-04T00:00:00.000Z, which is over 24 hours ahead"
     expect olga.get("/meters/m1").int_at("balance.unbilled") == 5
+  })
+}
+
+test "a malformed batch is the latest refusal, and the entry outlasts a restart and a resend" {
+  with_new_data(() => {
+    start_with("")
+    olga = operator()
+    (m1, m2) = (install(olga, "m1", "ann"), install(olga, "m2", "bo"))
+    for _ in 0..2 { expect upload(m1, [r1(), r2()]).status() == 200 }
+    move_clock_to("2027-03-02T00:00:00Z")
+    expect upload(m1, [february("r3", -1), february("r4"), r2()]).status() == 400
+    expect upload(m2, [r1()]).status() == 200
+
+    kill()
+    start_with("")
+    seen = olga.get("/refusals")
+    expect refusal_lines(seen) == ["m1 ann 2 1"]
+    expect seen.text_at("refusals.0.last_reason") == "records[0].quantity: must be 0 to 1000000000"
+    expect seen.text_at("refusals.0.last_at").starts_with("2027-03-02T00:00:00")
+    expect olga.get("/meters/m1").int_at("balance.unbilled") == 5
 
     move_clock_to("2027-03-04T00:00:00Z")
     expect outcomes(upload(m1, [r2()])) == ["counted"]
     expect olga.get("/refusals").body == seen.body
+  })
+}
+
+test "malformed batches under working keys are listed in pages, in order of meter" {
+  with_server(() => {
+    olga = operator()
+    (m3, m2, m1) = (install(olga, "m3"), install(olga, "m2", "bo"), install(olga, "m1"))
+    _ = olga.delete("/meters/m3/key")
+    expect m2.post("/usage", "this isn't JSON").status() == 400
+    expect upload(m1, List.filled(1_001, r1())).status() == 400
+    expect upload(m3, [february("r1", -1)]).status() == 401
+
+    first = olga.get("/refusals?limit=1")
+    second = olga.get("/refusals?limit=1&from={first.text_at("next")}")
+    expect refusal_lines(first) == ["m1 ann 0 1"] and refusal_lines(second) == ["m2 bo 0 1"]
+    expect second.json_at("next") == "null"
+    expect m1.get("/refusals").status() == 401
   })
 }
