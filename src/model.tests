@@ -13,6 +13,7 @@ data Sent { meter: Meter, id: Id, month: Month, quantity: Amount }
 
 type Step =
   | send(Sent)
+  | send_malformed(Sent)
   | resend_all
   | rotate_key(Meter)
   | end_month
@@ -33,6 +34,7 @@ type Model {
   records: Map<(Meter, Id), Billed> = Map(),
   resends: List<Sent> = [],
   too_early: List<Meter> = [],
+  malformed: List<Meter> = [],
 }
 
 fn Model.send(edit self, sent: Sent) -> Text {
@@ -115,8 +117,10 @@ fn compare_resends(model: Model, staff: TestClient) {
 }
 
 fn Model.refusal_lines(self) -> List<Text> {
-  refused = Meter.all.filter(meter => @too_early.has(meter))
-  refused.map(meter => "{meter.name} ann {@too_early.count(it => it == meter)} 0")
+  refused = Meter.all.filter(meter => @too_early.has(meter) or @malformed.has(meter))
+  refused.map(meter => {
+    "{meter.name} ann {@too_early.count(it => it == meter)} {@malformed.count(it => it == meter)}"
+  })
 }
 
 fn compare(model: Model, staff: TestClient) {
@@ -155,6 +159,11 @@ test "the server agrees with a plain model" (steps: Steps) with scenarios {
     for step in steps + [Step.pass_cutoff] {
       match step {
         :send(sent) => send(edit model, meters, sent)
+        :send_malformed(sent) => {
+          model.malformed.push(sent.meter)
+          batch = [sent.usage(), scenes.february("d", -1)]
+          expect upload(meters[Int(sent.meter)], batch).status() == 400
+        }
         :resend_all => for record in model.records.values() {
           send(edit model, meters, record.sent)
         }

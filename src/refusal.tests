@@ -71,3 +71,29 @@ test "malformed batches under working keys are listed in pages, in order of mete
     expect m1.get("/refusals").status() == 401
   })
 }
+
+type Offset = Int where 0 <= it <= 70
+data Damage { at: Offset, cut: Offset, put: Text }
+
+// The body is a good batch with any of its bytes replaced.
+test "an upload is counted as malformed just if it gets 400, with the start of its message" (
+  damage: Damage,
+) {
+  set_time_limit(5m)
+  with_server(() => {
+    olga = operator()
+    good = scenes.batch([r1()])
+    (head, tail) =
+      (good.first_bytes(damage.at), good.last_bytes(good.size - damage.at - damage.cut))
+    reply = install(olga, "m1").post("/usage", "{head}{damage.put}{tail}")
+
+    seen = olga.get("/refusals")
+    if reply.status() == 400 {
+      expect refusal_lines(seen) == ["m1 ann 0 1"]
+      expect seen.text_at("refusals.0.last_reason") == reply.text_at("message").first_chars(200)
+      expect olga.get("/meters/m1").int_at("periods.size") == 0
+    } else {
+      expect refusal_lines(seen) == if reply.contains("too_early") { ["m1 ann 1 0"] } else { [] }
+    }
+  })
+}
