@@ -3,6 +3,7 @@
 ## Open questions about the spec
 
 - **Can a meter move to another customer, or a wrong record be corrected?** The spec doesn't say, so neither can be done.
+- **Is a request that isn't valid HTTP a malformed batch?** One with a broken `content-length` or chunk gets 400 `bad_http` from the HTTP library before any route runs, so it's the one 400 that isn't counted in the refusals. Nor is a 408, or a 415 for a compressed body, which aren't 400s. A meter that only ever gets those, or 413, still goes unbilled with no entry.
 
 ## Rules that must always hold
 
@@ -32,7 +33,7 @@
 - Periods whose cutoffs passed before the server's first start are closed and have no invoice, so their records become adjustments. That usage is billed however old it is, even if an earlier system billed it.
 - An invoice has no line for a meter with no records billed in that period. A meter with only adjustments has a usage line of 0.
 - If an invoice's adjustments don't match its totals, as when the data is damaged, its download gets 500 or is cut short, and the log says why. A client has to throw away a download that didn't end cleanly.
-- A batch has at most 1,000 records, and is saved whole or not at all. One malformed record gets the whole batch a 400.
+- A batch has at most 1,000 records, and is saved whole or not at all. One malformed record gets the whole batch a 400, which uses no allowance.
 - A meter's entry in the refusals stays for good, even once its records have been resent and counted. Of several early records in a batch, the reason names the last.
 - A refusal is saved before its reply is sent. If it can't be, as on a full disk, the upload gets that error instead, and the meter resends.
 - A meter may send 100,000 records at once, and 100,000 more each day, counting resends. Past that it gets 429. A restart resets the allowance, and a new key doesn't. Each meter has its own.

@@ -76,7 +76,7 @@ A record's `id` is the meter's own, and has to be the same in every resend. `at`
 | `conflict` | Has an id that had already come with another time or quantity. The first stands |
 | `too_early` | Is dated over 24 hours ahead, and is only counted in `GET /refusals`. It can be sent again later |
 
-An entry in `GET /refusals` has `meter`, `customer`, `too_early_records`, `malformed_batches`, `last_at` and `last_reason`. The counts are of every sending, repeats too. `last_at` is the server's time of the latest refusal, and `last_reason` has at most 200 characters.
+An entry in `GET /refusals` has `meter`, `customer`, `too_early_records`, `malformed_batches`, `last_at` and `last_reason`. A malformed batch is an upload that got 400 under a working key, and replies of 401, 413, 429 and 503 aren't counted. The counts are of every sending, repeats too. `last_at` is the server's time of the latest refusal, and `last_reason` has at most 200 characters.
 
 ## What's proved
 

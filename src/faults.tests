@@ -120,3 +120,23 @@ test "an upload that races a rotation counts once" {
     expect seen.count(reply => reply.contains("counted")) == 1 and recorded(olga) == 5
   })
 }
+
+test "whatever fails, staff see each refusal that a meter was told of" {
+  set_time_limit(5m)
+  with_server(() => {
+    olga = operator()
+    meter = install(olga, "m1")
+    future = scenes.Usage { id: "a", at: "2031-01-01T00:00:00Z", quantity: 1 }
+    records = [future, february("b", -1), february("c", -1)]
+    replies = simulate(() => tasks.map_index(3, i => upload(meter, [records[i]])))
+
+    // These make sure that there's an entry. A refusal may be saved though its reply is lost.
+    for record in records[..2] { _ = upload(meter, [record]) }
+    seen = olga.get("/refusals")
+    told_early = replies.count(reply => reply.end is :status(200))
+    told_malformed = replies.count(reply => reply.end is :status(400))
+    expect told_early <= seen.int_at("refusals.0.too_early_records") - 1 <= 1
+    expect told_malformed <= seen.int_at("refusals.0.malformed_batches") - 1 <= 2
+    expect recorded(olga) == 0
+  })
+}

@@ -155,6 +155,15 @@ fn receive_one(edit state: State, sender: Sender, sent: SentRecord, now: Moment)
   if record.is_adjustment() { :deferred(billed_in) } else { :counted(billed_in) }
 }
 
+// Tells staff of a batch that couldn't be read.
+pub fn count_malformed(edit state: State, meter: MeterId, reason: Str, now: Moment) {
+  claim times_malformed(state, meter) == times_malformed(old state, meter) + 1
+  claim identical(state, State { ..old state, refusals: state.refusals })
+  claim leaves_others_alone(old state, state, meter)
+
+  count_refusal(edit state, meter, :malformed, reason, now)
+}
+
 fn count_refusal(edit state: State, meter: MeterId, kind: refusal.Kind, reason: Str, now: Moment) {
   state.refusals.put(meter, refusal.with_one_more(state.refusals.get(meter), kind, reason, now))
 }
@@ -234,6 +243,10 @@ spec fn times_resent(state: State, key: (MeterId, RecordId, ResendKey)) -> Int {
 
 spec fn times_too_early(state: State, meter: MeterId) -> Int {
   state.refusals.row(meter)?.too_early_records else 0
+}
+
+spec fn times_malformed(state: State, meter: MeterId) -> Int {
+  state.refusals.row(meter)?.malformed_batches else 0
 }
 
 spec fn is_resend_under(

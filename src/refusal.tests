@@ -97,3 +97,21 @@ test "an upload is counted as malformed just if it gets 400, with the start of i
     }
   })
 }
+
+test "a long reason is cut to 200 characters" {
+  refusals = with_one_more(none, :malformed, "é".repeat(each(200, 201, 5_000)), Moment.epoch())
+  expect refusals.last_reason == "é".repeat(200)
+}
+
+test "a body that's too large, or a refusal that can't be saved, isn't counted" {
+  with_server(() => {
+    olga = operator()
+    meter = install(olga, "m1")
+    expect meter.post("/usage", "x".repeat(600_000)).status() == 413
+
+    scenarios.set_disk_fault(:full)
+    expect meter.post("/usage", "x").status() == 507
+    expect upload(meter, [r2()]).status() == 507
+    expect refusal_lines(olga.get("/refusals")).is_empty()
+  })
+}

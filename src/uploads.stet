@@ -37,7 +37,12 @@ const allowance = rate.Rate {
 fn upload(caller: SignedIn<Text>, request: Request, body: http.Later<Upload>) -> Response {
   sender = access.sender(database.members(), caller)
   refuse_in_doubt(database.state().calendar, Clock.now())
-  batch = body.read().records
+  sent = body.read() catch e {
+    if e.status == 400 { save_malformed(caller, sender, e.public_message()) }
+    fail e
+  }
+
+  batch = sent.records
   charge = rate.try_charge(allowance, sender.meter, batch.size)
     else fail rate.over_limit_error(allowance, sender.meter, batch.size)
 
@@ -57,6 +62,15 @@ fn upload(caller: SignedIn<Text>, request: Request, body: http.Later<Upload>) ->
 
   rate.commit(take charge)
   response
+}
+
+// If this can't be saved, the meter gets that failure and not the 400, which staff wouldn't know
+// of.
+fn save_malformed(caller: SignedIn<Text>, sender: Sender, reason: Str) {
+  database.change(caller, (state, tx) => {
+    refuse_in_doubt(state.calendar, tx.now)
+    ledger.count_malformed(edit state, sender.meter, reason, tx.now)
+  })
 }
 
 // Nobody can say which period a record belongs in until the doubt ends, so the meter has to resend.

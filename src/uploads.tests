@@ -216,12 +216,16 @@ test "while the clock is in doubt, any batch gets 503, and uses no allowance" {
     olga = operator()
     move_clock(-30s)
     expect olga.get("/periods").json_at("clock_in_doubt") == "false"
-    for _ in 0..2 { expect spend(meter, 1_000) == 503 }
+    for count in [1_000, 1_000, 1_001] { expect spend(meter, count) == 503 }
 
     scenes.move_clock_to("2027-03-02T00:00:00Z")
     expect spend(meter, 1_000) == 200
     expect spend(meter, 100) == 429
+    expect spend(meter, 1_001) == 400
     scenes.move_clock_to("2037-03-10T00:00:00Z")
     expect spend(meter, 100) == 503
+
+    // No 503 or 429 was counted as a refusal.
+    expect scenes.refusal_lines(operator().get("/refusals")) == ["m1 ann 100000 1"]
   })
 }
