@@ -1,5 +1,6 @@
 // Takes the built server through a billing period at the largest sizes that it allows: full batches
-// of the longest records, until the meter's allowance runs out.
+// of the longest records, until the meter's allowance runs out. It begins with a year of
+// periods in doubt.
 import exec
 import json { Json }
 import settings
@@ -14,6 +15,9 @@ data LoggedIn is Json { token: Text }
 data Issued is Json { key: Text }
 data Balance is Json { lifetime_billed: Int, closed_total: Int, pending_adjustments: Int }
 data Statement is Json { balance: Balance }
+data Periods is Json { clock_in_doubt: Bool }
+data Refusal is Json { too_early_records: Int, malformed_batches: Int }
+data Refusals is Json { refusals: List<Refusal> }
 
 const batches = 100
 const batch_size = 1_000
@@ -64,35 +68,55 @@ fn send(meter: web.Client, upload: Upload, outcome: Str) {
   )
 }
 
+fn status_of(meter: web.Client, upload: Upload) -> Int? {
+  Int(
+    try meter.send("/usage", web.Request { method: "POST", body: :json(json.encode(upload)) })
+      .status()
+  )
+}
+
 fn main() {
   url = settings.url("URL") else panic("URL isn't set")
   month_start = time.date(Clock.now()).year_month().first_day().start_of_day()
   (last_month, long_ago) = (month_start - 1h, month_start - 24h * 100)
 
-  // Last month stays open for ten more days.
-  var server = start((Clock.now() - month_start).seconds() / 3_600 + 240)
+  // The first start leaves a year open. By the second, last month stays open for ten more days.
+  var server = start(24 * 366)
+  _ = exec.stop(server, :kill, 0s)
+  server = start((Clock.now() - month_start).seconds() / 3_600 + 240)
   login = `{"name":"olga","password":"olga password"}`
   olga = client(url, web.Client { site: web.site(url) }.post_json<LoggedIn>("/login", login).token)
   _ = olga.post("/meters", :json(`{"id":"m1","customer":"ann"}`))
   meter = client(url, olga.post_json<Issued>("/meters/m1/key", `{}`).key)
+  check(status_of(meter, batch(0, last_month)) == 503, "an upload waits for the doubt to end")
+  through =
+    time.date(last_month).year_month().plus_months(-1) else panic("there's an earlier month")
+  confirmed =
+    olga.post_json<Periods>("/periods/close", json.object().put("through", "{through}").finish())
+  check(not confirmed.clock_in_doubt, "an operator ends the doubt")
+
   for number in 0..batches by 2 {
     send(meter, batch(number, last_month), "counted")
     send(meter, batch(number + 1, long_ago), "deferred")
   }
 
   rotated = client(url, olga.post_json<Issued>("/meters/m1/key/rotate", `{}`).key)
-  over = rotated.send("/usage", web.Request {
-    method: "POST",
-    body: :json(json.encode(batch(0, last_month))),
-  })
+  check(status_of(rotated, batch(0, last_month)) == 429, "a new key brings no new allowance")
 
-  check(over.status() == some(429), "a new key brings no new allowance")
+  too_many = Upload { records: batch(0, last_month).records + batch(1, last_month).records }
+  check(status_of(rotated, too_many) == 400, "a batch that's too long is malformed")
 
   // The records are really on the disk, and last month closes as the server starts.
   _ = exec.stop(server, :kill, 0s)
   server = start(0)
   send(rotated, batch(0, last_month), "merged")
   send(rotated, batch(batches, last_month), "deferred")
+  send(rotated, batch(batches + 1, Clock.now() + 72h), "too_early")
+  refusals = olga.get_json<Refusals>("/refusals").refusals
+  check(
+    refusals == [Refusal { too_early_records: batch_size, malformed_batches: 1 }],
+    "staff see what was refused",
+  )
 
   lines = olga.get("/periods/{time.date(last_month).year_month()}/invoice.csv")
     .text()
