@@ -87,17 +87,29 @@ For every route and job:
 - A stored record is never changed or removed, and a meter has one record for each id.
 - A record's own period is the month that its time is in. It's billed there if that's open, and otherwise in the earliest open one.
 - No period closes before its cutoff, which is `CUTOFF_HOURS` after midnight UTC at its month's end. Only a restart can change that setting.
+- After the first start, a period closes without an operator only if it's the only one that's due. So none closes by itself while the clock is in doubt.
 - A closed period never opens again, and nothing that's on its invoice changes.
 - A period is never removed from the list of periods, and every closed period in which a record is billed is on it.
 - A meter's usage and adjustments in each period are the sums of the stored records that belong there.
 - A meter's lifetime billed usage equals its closed totals plus its pending adjustments. It also equals the sum of all its records whose own periods have closed.
 - A stored resend is never removed or counted down. It's marked as a conflict just when its time or quantity differs from the record's.
+- A meter's entry in the refusals is never removed or counted down.
+
+For the calendar:
+
+- The clock is in doubt just while it's at or past the cutoffs of both of the two earliest open periods.
+- A confirmation succeeds just if the clock is in doubt and it names the latest period that's due. It then closes every period through that one, and otherwise changes nothing.
+- Setting the cutoff time with no value keeps the saved one.
 
 For an upload, once its meter is known and its batch has been accepted:
 
-- Each record gets the outcome in the table above, and that agrees with what's stored. An id that comes again adds nothing to any total, whichever key sent it.
+- Unless the store can't save it, it's refused just if the clock is in doubt, and then changes nothing.
+- Otherwise each record gets the outcome in the table above, and that agrees with what's stored. An id that comes again adds nothing to any total, whichever key sent it.
 - Each `merged` or `conflict` outcome adds one to the stored count of that resend.
-- Other meters' records and totals aren't changed, and they make no difference to the reply. This says nothing of how long the reply takes.
+- Each `too_early` outcome adds one to the meter's `too_early_records`, and nothing to any total.
+- Other meters' records, totals and refusals aren't changed, and they make no difference to the reply. This says nothing of how long the reply takes.
+
+Counting a malformed batch adds one to its meter's `malformed_batches`, and changes nothing outside that meter's entry in the refusals.
 
 For a closed period's invoice whose pages are read to the end, whatever is saved between them:
 
@@ -108,18 +120,20 @@ For a closed period's invoice whose pages are read to the end, whatever is saved
 
 Tested:
 
-- That the upload route passes each record to the proved code as it was sent, and that an open period's invoice is refused.
+- That the upload and confirmation routes pass what was sent to the proved code, and that an open period's invoice is refused.
 - That a download finishes, has the adjustments of 0 too, and sends the lines that it read as CSV. The proof has its own copy of the route's loop over the pages. Tests use pages of one to three rows while records arrive, 3,003 meters of which 2,001 in a row have no line, and 50,000 adjustments.
-- What's in the replies, the explanations and the list of conflicts, which is also read from an index on disk. Generated histories compare outcomes, balances, invoices, resends and conflicts with a plain model.
+- What's in the replies, the explanations and the list of conflicts, which is also read from an index on disk. Generated histories compare outcomes, balances, invoices, resends, conflicts and refusals with a plain model.
 - Who may use each route, which meter a key stands for, and that an old key stops working.
 - That the rest of the server tells a meter nothing about another's records either. A scene is run with and without them, and all that the meter is sent has to match.
 - That the allowance runs out, refills, and is each meter's own, whichever key it uses and among 120,000 meters.
-- That a period closes by itself at its cutoff, and that `CUTOFF_HOURS` is read into the calendar at each start.
-- That an acknowledged record survives a crash, a power loss or a bad disk, and that uploads which race or are cut off count once.
+- That a period closes by itself at its cutoff, and that `CUTOFF_HOURS` is read into the calendar at each start, with a missing or blank one as no value. Generated starts, jumps of the clock and confirmations are compared with a plain model.
+- That while the clock is in doubt any batch gets 503 and uses no allowance, staff can work, and the log says what to do.
+- That each batch which gets 400 is counted as malformed and no other is, and an entry's time and reason.
+- That an acknowledged record or refusal survives a crash, a power loss or a bad disk, and that uploads which race or are cut off count once.
 
 Each change is checked as it's saved. It's refused if it would:
 
 - Add a record under any caller but the key that the record names, or move a meter's totals by more or less than its new records.
-- Alter a record or a closed total, misplace a record, forget a resend, close a period early, or lose a period's row. These are also proved, above.
+- Alter a record or a closed total, misplace a record, forget a resend or a refusal, close a period early, close two without an operator, or lose a period's row. These are also proved, above.
 
-The compiler checks that no route or job calls the function that sets the cutoff time.
+The compiler checks that no route or job calls the function that sets the cutoff time, and that only `POST /periods/close` calls the one that confirms the clock.
