@@ -35,10 +35,10 @@ fn watch_clock() {
 }
 
 fn warn_of_doubt(now: Moment, through: Period) {
-  logging.error("clock_in_doubt: it says {now}, so every period through {through} is due")
+  logging.error("clock_in_doubt: the clock says {now}, so all periods through {through} are due")
   logging.error("clock_in_doubt: none will close by itself, and uploads get 503")
   logging.error("clock_in_doubt: if the clock or CUTOFF_HOURS is wrong, correct it")
-  logging.error("clock_in_doubt: if both are right, POST /periods/close through {through}")
+  logging.error("clock_in_doubt: if not, have an operator POST /periods/close through {through}")
 }
 
 fn close_due() {
