@@ -3,7 +3,7 @@
 ## Open questions about the spec
 
 - **Can a meter move to another customer, or a wrong record be corrected?** The spec doesn't say, so neither can be done.
-- **Is a request that isn't valid HTTP a malformed batch?** One with a broken `content-length` or chunk gets 400 `bad_http` from the HTTP library before any route runs, so it's the one 400 that isn't counted in the refusals. Nor is a 408, or a 415 for a compressed body, which aren't 400s. A meter that only ever gets those, or 413, still goes unbilled with no entry.
+- **Is a request that isn't valid HTTP a malformed batch?** One with a broken `content-length` or chunk gets 400 `bad_http` from the HTTP library before any route runs, so it isn't counted in the refusals, though the owner's rule is any 400. Nor is a 408, or a 415 for a compressed body, which aren't 400s. A meter that only ever gets those, or 413, still goes unbilled with no entry.
 
 ## Rules that must always hold
 
