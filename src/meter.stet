@@ -1,14 +1,16 @@
-// A meter, with what its records add up to in each period.
+// A meter, with what its records and their corrections add up to in each period.
 import json { Json }
 import maps
 import ./calendar { Period }
+import ./correction { Correction }
 import ./names { CustomerId }
 import ./record { Record }
 
-// `usage` came in time, and `adjustments` came late for earlier periods.
-pub data Total { usage: Int = 0, adjustments: Int = 0 }
+// `usage` came in time, and `adjustments` came late for earlier periods. Both include corrections.
+// Late ones can cancel out, so they're also counted, which lets a download tell if any is missing.
+pub data Total { usage: Int = 0, adjustments: Int = 0, correction_lines: Int = 0 }
 
-// `totals` has the periods in which a record is billed.
+// `totals` has the periods in which a record or a difference is billed.
 pub data Meter { customer: CustomerId, totals: Map<Period, Total> = Map() }
 
 pub fn Meter.add(edit self, record: Record) {
@@ -30,6 +32,20 @@ pub fn Meter.add(edit self, record: Record) {
   }
 
   @totals[record.billed_in] = total
+}
+
+pub fn Meter.correct(edit self, correction: Correction) {
+  if correction.difference == 0 { return }
+
+  var total = @totals.get(correction.billed_in) else Total {}
+  if correction.is_late() {
+    total.adjustments += correction.difference
+    total.correction_lines += 1
+  } else {
+    total.usage += correction.difference
+  }
+
+  @totals[correction.billed_in] = total
 }
 
 // All of the meter's usage, whether or not it has been billed.

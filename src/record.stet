@@ -9,6 +9,10 @@ pub type Quantity = Int where 0 <= it <= 1_000_000_000
 // What a meter says: when the usage took place, and how much it was.
 pub data Reading { at: Moment, quantity: Quantity }
 
+// What a record's latest correction left it with.
+pub data Standing { quantity: Quantity, corrections: Size }
+
+// Nothing but `standing` ever changes.
 pub data Record {
   meter: MeterId,  // This repeats part of the row's key, because a sum over rows can't see keys.
   reading: Reading,
@@ -16,7 +20,14 @@ pub data Record {
   billed_in: Period,
   received_at: Moment,
   key_id: Text,
+  standing: Standing? = none,
 } where period <= billed_in
+
+pub fn Record.standing_quantity(self) -> Quantity { @standing?.quantity else @reading.quantity }
+
+pub fn Record.corrections(self) -> Size { @standing?.corrections else 0 }
+
+pub fn Record.as_sent(self) -> Record { Record { ..self, standing: none } }
 
 pub fn Record.is_adjustment(self) -> Bool { @billed_in != @period }
 

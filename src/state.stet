@@ -3,6 +3,7 @@ import server/saved_state { Tx }
 import server/store
 import ./access
 import ./calendar { Calendar, Period, is_during, period_of }
+import ./correction { Correction, CorrectionKey }
 import ./meter { Balance, Meter, Total }
 import ./names { CustomerId, MeterId, RecordId }
 import ./record { Record, RecordIndexes, ResendIndexes, ResendKey, Resends }
@@ -18,6 +19,7 @@ pub type State {
     store.Table(),
   pub resends: store.Table<(MeterId, RecordId, ResendKey), Resends, store.OnDisk, ResendIndexes> =
     store.Table(),
+  pub corrections: store.Table<CorrectionKey, Correction, store.OnDisk> = store.Table(),
 }
 
 pub State is store.Tables
@@ -29,7 +31,7 @@ pub State is saved_state.Stored {
 
   fn rules(before: State, after: State, edit tx: Tx) {
     // A new table won't compile until it's listed here.
-    State { calendar, meters, refusals, records, resends } = after
+    State { calendar, meters, refusals, records, resends, corrections } = after
     first_open = calendar.first_open
 
     stays_closed = first_open >= before.calendar.first_open
@@ -70,9 +72,17 @@ pub State is saved_state.Stored {
       tx.keeps_rule("a meter is never removed, or moved to another customer", meters_stay)
     proved require kept_meters_stay
 
-    records_stay = records.all_old_rows(before.records, _ => false)
-    kept_records_stay = tx.keeps_rule("a record is never changed or removed", records_stay)
+    records_stay = records.all_changes(before.records, (_, was, now) => {
+      was is none or now?.as_sent() == was?.as_sent()
+    })
+
+    kept_records_stay = tx.keeps_rule("a record stays as its meter sent it", records_stay)
     proved require kept_records_stay
+
+    corrections_stay = corrections.all_old_rows(before.corrections, _ => false)
+    kept_corrections_stay =
+      tx.keeps_rule("a correction is never changed or removed", corrections_stay)
+    proved require kept_corrections_stay
 
     resends_stay = resends.all_changes(before.resends, (_, was, now) => keeps_resends(was, now))
     kept_resends_stay = tx.keeps_rule("a resend is never forgotten", resends_stay)
@@ -82,8 +92,8 @@ pub State is saved_state.Stored {
     kept_refusals_stay = tx.keeps_rule("a refusal is never forgotten", refusals_stay)
     proved require kept_refusals_stay
 
-    placed = records.all_changes(before.records, ((meter, _), _, now) => {
-      if now is some(record) {
+    placed = records.all_changes(before.records, ((meter, _), was, now) => {
+      if was is none and now is some(record) {
         is_up_to_date and is_placed(meter, record, first_open)
       } else {
         true
@@ -93,6 +103,20 @@ pub State is saved_state.Stored {
     kept_placed =
       tx.keeps_rule("a record is billed in its own period, or else the earliest open one", placed)
     proved require kept_placed
+
+    corrections_placed = corrections.all_changes(before.corrections, (_, _, now) => {
+      if now is some(correction) {
+        is_up_to_date and correction.billed_in == max(correction.period, first_open)
+      } else {
+        true
+      }
+    })
+
+    kept_corrections_placed = tx.keeps_rule(
+      "a correction is billed in its record's period, or else the earliest open one",
+      corrections_placed,
+    )
+    proved require kept_corrections_placed
 
     is_frozen = meters.all_changes(before.meters, (_, was, now) => {
       keeps_closed_totals(was, now, first_open) and keeps_closed_totals(now, was, first_open)
@@ -104,7 +128,7 @@ pub State is saved_state.Stored {
     adds_up = records.totals_match(
       before.records,
       key: record => record.meter,
-      amount: record => record.reading.quantity,
+      amount: record => record.standing_quantity(),
       totals: meters,
       totals_before: before.meters,
       total: meter => meter.recorded(),
@@ -114,6 +138,22 @@ pub State is saved_state.Stored {
     by_its_key =
       records.all_new_values(before.records, it => it.key_id, id => tx.caller_id == "key:{id}")
     tx.guard_rule("a record is added only under the key that it names", by_its_key)
+
+    is_explained = records.all_changes(before.records, (key, was, now) => {
+      now?.standing == was?.standing or after.stands_by_last_correction(key)
+    })
+
+    is_in_turn =
+      corrections.all_changes(before.corrections, (key, _, _) => after.follows_its_record(key))
+    tx.guard_rule("a record stands as its corrections leave it", is_explained and is_in_turn)
+
+    by_staff = corrections.all_new_values(
+      before.corrections,
+      it => it.by.id,
+      id => { id == tx.user_id and tx.role >= access.billing_role },
+    )
+
+    tx.guard_rule("a correction is made only by the member of staff that it names", by_staff)
 
     if not tx.skips_proof {
       proved require if before.adds_up() { after.adds_up() }
@@ -131,6 +171,31 @@ pub fn is_placed(meter: MeterId, record: Record, first_open: Period) -> Bool {
     and record.period == period_of(record.reading.at)
     and is_during(record.reading.at, record.period)
     and record.billed_in == if record.period >= first_open { record.period } else { first_open }
+}
+
+fn State.stands_by_last_correction(self, key: (MeterId, RecordId)) -> Bool {
+  standing = @records.get(key)?.standing else return false
+  @corrections.get((key.0, key.1, standing.corrections))?.quantity == standing.quantity
+    and not @corrections.has((key.0, key.1, standing.corrections + 1))
+}
+
+// Whether the record counts this correction, which takes it on from the one before.
+fn State.follows_its_record(self, key: CorrectionKey) -> Bool {
+  (meter, id, number) = key
+  correction = @corrections.get(key) else return false
+  record = @records.get((meter, id)) else return false
+  if not 1 <= number <= record.corrections() { return false }
+
+  earlier = if number == 1 {
+    record.reading.quantity
+  } else {
+    @corrections.get((meter, id, number - 1))?.quantity else return false
+  }
+
+  correction.difference == correction.quantity - earlier
+    and correction.meter == meter
+    and correction.used_at == record.reading.at
+    and correction.period == record.period
 }
 
 // A row of resends can only count more of them. Its first time is its place among the conflicts.

@@ -1,6 +1,7 @@
 // These tests break each rule in `State.rules` on purpose. The routes never do, so nothing else
 // would notice if a rule were weakened or removed.
-import ./record { Reading }
+import ./correction { Author }
+import ./record { Reading, Standing }
 import ./samples { at, month }
 
 fn now() -> Moment { at("2027-03-10T00:00:00Z") }
@@ -33,6 +34,33 @@ fn add(edit state: State, id: RecordId, record: Record) {
   expect state.meters.update("m1", meter => meter.add(record))
 }
 
+// Takes r0 from 5 to 3 if `number` is 1, and on to 1 if it's 2.
+fn new_correction(number: Int) -> Correction {
+  Correction {
+    meter: "m1",
+    used_at: at("2027-02-05T00:00:00Z"),
+    period: month("2027-02"),
+    quantity: 5 - 2 * number,
+    difference: -2,
+    billed_in: month("2027-03"),
+    reason: "why",
+    by: Author { id: "bea", name: "Bea" },
+    made_at: now(),
+  }
+}
+
+// Moves r0 and the totals, and stores no correction.
+fn restate(edit state: State, number: Int, correction: Correction) {
+  standing = Standing { quantity: correction.quantity, corrections: number }
+  expect state.records.update(("m1", "r0"), record => record.standing = standing)
+  expect state.meters.update("m1", meter => meter.correct(correction))
+}
+
+fn correct(edit state: State, number: Int, correction: Correction) {
+  restate(edit state, number, correction)
+  state.corrections.put(("m1", "r0", number), correction)
+}
+
 // Returns the name of the rule that the edit breaks. March is the first open period before it.
 fn broken_rule(
   make_edit: fn(edit State),
@@ -44,6 +72,7 @@ fn broken_rule(
   before.calendar.set_grace(48h, now())
   before.meters.insert("m1", Meter { customer: "ann" })
   add(edit before, "r0", new_record("2027-02", "2027-02"))
+  correct(edit before, 1, new_correction(1))
   before.resends.put(conflict_key(), conflict())
   before.refusals.put("m1", refusals())
   var after = copy before, tx = saved_state.fake_tx(caller, when, role)
@@ -104,9 +133,11 @@ test "a meter stays with its customer" {
 }
 
 test "a record stays as it came" {
-  rule = "a record is never changed or removed"
+  rule = "a record stays as its meter sent it"
   expect broken_rule(state => state.records.remove(("m1", "r0"))) == rule
   expect broken_rule(state => add(edit state, "r0", new_record("2027-02", "2027-03"))) == rule
+  expect broken_rule(state => _ = state.records.update(("m1", "r0"), it => it.reading.quantity = 3))
+    == rule
 }
 
 test "a conflict can't be removed, unmarked, moved or counted down" {
@@ -177,4 +208,58 @@ test "no member of staff, job or other key can add a record" {
     state => add(edit state, "r1", record),
     caller: each("olga", "", "k1", "key:k2"),
   ) == "a record is added only under the key that it names"
+}
+
+fn broken_by_bea(make_edit: fn(edit State), when: Moment = now()) -> Text? {
+  broken_rule(make_edit, when, "bea", access.billing_role)
+}
+
+test "a correction stays as it was made" {
+  rule = "a correction is never changed or removed"
+  reworded = Correction { ..new_correction(1), reason: "another" }
+  expect broken_by_bea(state => state.corrections.remove(("m1", "r0", 1))) == rule
+  expect broken_by_bea(state => state.corrections.put(("m1", "r0", 1), reworded)) == rule
+}
+
+test "a correction has only one place" {
+  rule = "a correction is billed in its record's period, or else the earliest open one"
+  expect broken_by_bea(state => correct(edit state, 2, new_correction(2))) is none
+
+  misplaced = Correction { ..new_correction(2), billed_in: month(each("2027-02", "2027-04")) }
+  expect broken_by_bea(state => correct(edit state, 2, misplaced)) == rule
+
+  cutoff = at("2027-04-03T00:00:00Z")
+  expect broken_by_bea(state => correct(edit state, 2, new_correction(2)), cutoff) == rule
+}
+
+test "a standing quantity and its corrections move together" {
+  rule = "a record stands as its corrections leave it"
+  second = new_correction(2)
+  expect broken_by_bea(state => restate(edit state, each(1, 2), second)) == rule
+  expect broken_by_bea(state => state.corrections.put(("m1", "r0", 2), second)) == rule
+  expect broken_by_bea(state => correct(edit state, 3, second)) == rule
+  expect broken_by_bea(state => correct(edit state, 2, Correction { ..second, used_at: now() }))
+    == rule
+
+  overstated = broken_by_bea(state => {
+    restate(edit state, 2, second)
+    state.corrections.put(("m1", "r0", 2), Correction { ..second, difference: -4 })
+  })
+
+  expect overstated == rule
+}
+
+test "a resend can't undo a correction" {
+  broken = broken_rule(state => {
+    state.records.put(("m1", "r0"), new_record("2027-02", "2027-02"))
+    _ = state.meters.update("m1", it => it.totals[month("2027-03")] = Total {})
+  }, caller: "key:k1")
+
+  expect broken == "a record stands as its corrections leave it"
+}
+
+test "no meter, job or other member of staff can make bea's correction" {
+  (caller, role) = each(("key:k1", 0), ("", 0), ("bea", 0), ("olga", access.operator_role))
+  expect broken_rule(state => correct(edit state, 2, new_correction(2)), caller: caller, role: role)
+    == "a correction is made only by the member of staff that it names"
 }

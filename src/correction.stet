@@ -1,0 +1,30 @@
+// A change that staff made to a record's quantity.
+import ./calendar { Period }
+import ./names { MeterId, RecordId }
+import ./record { Quantity }
+
+pub type Reason = Text
+  where it.char_count() <= 200 and not it.is_blank(), "must be 1 to 200 characters, and not blank"
+
+// The name is kept because a member of staff can be removed, and the id because their name can then
+// go to someone else.
+pub data Author { id: Text, name: Text }
+
+// The last part is the correction's number, which is 1 for a record's first.
+pub type CorrectionKey = (MeterId, RecordId, Int)
+
+pub data Correction {
+  // These three repeat the record's, because a sum over rows or an index can't look that up.
+  meter: MeterId,
+  used_at: Moment,
+  period: Period,
+
+  quantity: Quantity,
+  difference: Int,  // from the standing quantity before
+  billed_in: Period,
+  reason: Reason,
+  by: Author,
+  made_at: Moment,
+} where period <= billed_in
+
+pub fn Correction.is_late(self) -> Bool { @billed_in != @period }
