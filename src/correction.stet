@@ -1,4 +1,5 @@
 // A change that staff made to a record's quantity.
+import server/store
 import ./calendar { Period }
 import ./names { MeterId, RecordId }
 import ./record { Quantity }
@@ -28,3 +29,16 @@ pub data Correction {
 } where period <= billed_in
 
 pub fn Correction.is_late(self) -> Bool { @billed_in != @period }
+
+pub fn Correction.has_line(self) -> Bool { @is_late() and @difference != 0 }
+
+// Invoice lines are found by the period that they're billed in, and then by meter and time.
+pub data CorrectionIndexes { lines: store.Index<(Period, MeterId, Moment)> }
+
+pub CorrectionIndexes is store.Indexes<CorrectionKey, Correction> {
+  fn add_keys(edit self, _key: CorrectionKey, correction: Correction) {
+    if correction.has_line() {
+      @lines.add((correction.billed_in, correction.meter, correction.used_at))
+    }
+  }
+}

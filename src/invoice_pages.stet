@@ -1,4 +1,5 @@
-// Reads a closed period's invoice a page at a time: each meter's usage, and then each adjustment.
+// Reads a closed period's invoice a page at a time: each meter's usage, then each adjustment, and
+// then each late correction.
 import ./calendar { Period }
 import ./meter { Total }
 import ./names { CustomerId, MeterId, RecordId }
@@ -20,41 +21,58 @@ pub type Position = (MeterId, Moment, RecordId)
 
 pub fn AdjustmentLine.position(self) -> Position { (@meter, @reading.at, @id) }
 
-pub type Section = usage(after: MeterId?) | adjustments(cursor: Text, after: Position?)
+pub data CorrectionLine {
+  meter: MeterId,
+  customer: CustomerId,
+  id: RecordId,
+  number: Int,
+  difference: Int,
+  used_at: Moment,
+  used_in: Period,
+}
+
+pub type CorrectionPosition = (MeterId, Moment, RecordId, Int)
+
+pub fn CorrectionLine.position(self) -> CorrectionPosition { (@meter, @used_at, @id, @number) }
+
+pub type Section =
+  | usage(after: MeterId?)
+  | adjustments(cursor: Text, after: Position?)
+  | corrections(cursor: Text, after: CorrectionPosition?)
 
 // Where a page starts. `unlisted` is how much the totals so far have in adjustments, less the
-// adjustment lines so far.
-pub data Place { section: Section = :usage(none), unlisted: Int = 0 }
+// adjustment and correction lines so far. `corrections_due` is how many more of the latter they
+// have.
+pub data Place { section: Section = :usage(none), unlisted: Int = 0, corrections_due: Int = 0 }
 
 // `next` is none on the last page. Any page may be empty.
-pub data Page { usage: List<UsageLine> = [], adjustments: List<AdjustmentLine> = [], next: Place? }
+pub data Page {
+  usage: List<UsageLine> = [],
+  adjustments: List<AdjustmentLine> = [],
+  corrections: List<CorrectionLine> = [],
+  next: Place?,
+}
 
 pub type PageSize = Int where 1 <= it
 
-// How the adjustments that were read disagree with the records or the totals. Only a bug or damaged
+// How the lines that were read disagree with the stored rows or the totals. Only a bug or damaged
 // data can cause one.
-pub type Mismatch = stray_record | repeated_or_out_of_order | wrong_sum
+pub type Mismatch = stray_record | repeated_or_out_of_order | wrong_sum | wrong_count
 
 pub fn read_page(state: State, period: Period, place: Place, size: PageSize) -> Page {
   claim if succeeds { is_page_at(result, state, period, place) }
 
   match place.section {
-    :usage(after) => usage_page(state, period, after, place.unlisted, size)
-    :adjustments(cursor, after) =>
-      adjustment_page(state, period, cursor, after, place.unlisted, size)
+    :usage(after) => usage_page(state, period, after, place, size)
+    :adjustments(cursor, after) => adjustment_page(state, period, cursor, after, place, size)
+    :corrections(cursor, after) => correction_page(state, period, cursor, after, place, size)
   }
 }
 
 // This pages by the meters' ids, since a proof doesn't know which rows `page` puts on which page.
-fn usage_page(
-  state: State,
-  period: Period,
-  after: MeterId?,
-  unlisted: Int,
-  size: PageSize,
-) -> Page {
+fn usage_page(state: State, period: Period, after: MeterId?, place: Place, size: PageSize) -> Page {
   claim are_true_usage(result.usage, state, period)
-  claim is_usage_page(result, state, period, after, unlisted)
+  claim is_usage_page(result, state, period, after, place)
 
   rows = state.meters.all().after(after).limit(size).to_list()
   prove every j in 0..rows.size {
@@ -82,10 +100,13 @@ fn usage_page(
     :usage(rows[size - 1].0)
   }
 
-  Page {
-    usage,
-    next: Place { section, unlisted: unlisted + usage.sum(it => it.total.adjustments) },
+  next = Place {
+    section,
+    unlisted: place.unlisted + usage.sum(it => it.total.adjustments),
+    corrections_due: place.corrections_due + usage.sum(it => it.total.correction_lines),
   }
+
+  Page { usage, next }
 }
 
 // A proof knows nothing of an index on disk, so this checks what it gives.
@@ -94,11 +115,11 @@ fn adjustment_page(
   period: Period,
   cursor: Str,
   after: Position?,
-  unlisted: Int,
+  place: Place,
   size: PageSize,
 ) -> Page {
   claim if succeeds { are_true_adjustments(result.adjustments, state, period) }
-  claim if succeeds { is_adjustment_page(result, after, unlisted) }
+  claim if succeeds { is_adjustment_page(result, after, place) }
 
   rows = state.records.all_by(it => it.adjustments).under(period)
   page = rows.page<AdjustmentLine>(cursor, size, ((meter, id), record) => {
@@ -107,9 +128,9 @@ fn adjustment_page(
     AdjustmentLine { meter, customer, id, reading: record.reading, used_in: record.period }
   })
 
-  var last = after, left = unlisted
+  var last = after, left = place.unlisted
   for done, line in page.items {
-    invariant left == unlisted - page.items[..done].sum(it => it.reading.quantity)
+    invariant left == place.unlisted - page.items[..done].sum(it => it.reading.quantity)
     invariant last == if done == 0 { after } else { some(page.items[done - 1].position()) }
     invariant every j in 0..done {
       follows(page.items[j].position(), after)
@@ -124,17 +145,69 @@ fn adjustment_page(
     left -= line.reading.quantity
   }
 
-  if page.next is none and left != 0 { fail Mismatch.wrong_sum }
-  next = page.next.map(rest => Place { section: :adjustments(rest, last), unlisted: left })
-  Page { adjustments: page.items, next }
+  section: Section = if page.next is some(rest) {
+    :adjustments(rest, last)
+  } else {
+    :corrections("", none)
+  }
+
+  Page { adjustments: page.items, next: Place { ..place, section, unlisted: left } }
+}
+
+// This checks its index too, and at the end that the lines have used up the totals.
+fn correction_page(
+  state: State,
+  period: Period,
+  cursor: Str,
+  after: CorrectionPosition?,
+  place: Place,
+  size: PageSize,
+) -> Page {
+  claim if succeeds { are_true_corrections(result.corrections, state, period) }
+  claim if succeeds { is_correction_page(result, after, place) }
+
+  rows = state.corrections.all_by(it => it.lines).under(period)
+  page = rows.page<CorrectionLine>(cursor, size, ((meter, id, number), correction) => {
+    if correction.billed_in != period or not correction.has_line() { fail Mismatch.stray_record }
+    customer = state.meters.read(meter, it => copy it.customer) else fail Mismatch.stray_record
+    CorrectionLine {
+      meter,
+      customer,
+      id,
+      number,
+      difference: correction.difference,
+      used_at: correction.used_at,
+      used_in: correction.period,
+    }
+  })
+
+  var last = after
+  for line in page.items {
+    if last is some(previous) and line.position() <= previous {
+      fail Mismatch.repeated_or_out_of_order
+    }
+
+    last = line.position()
+  }
+
+  unlisted = place.unlisted - page.items.sum(it => it.difference)
+  corrections_due = place.corrections_due - page.items.size
+  if page.next is none and corrections_due != 0 { fail Mismatch.wrong_count }
+  if page.next is none and unlisted != 0 { fail Mismatch.wrong_sum }
+
+  next =
+    page.next.map(rest => Place { section: :corrections(rest, last), unlisted, corrections_due })
+  Page { corrections: page.items, next }
 }
 
 pub spec fn is_page_at(page: Page, state: State, period: Period, place: Place) -> Bool {
   are_true_usage(page.usage, state, period)
     and are_true_adjustments(page.adjustments, state, period)
+    and are_true_corrections(page.corrections, state, period)
     and match place.section {
-      :usage(after) => is_usage_page(page, state, period, after, place.unlisted)
-      :adjustments(_, after) => is_adjustment_page(page, after, place.unlisted)
+      :usage(after) => is_usage_page(page, state, period, after, place)
+      :adjustments(_, after) => is_adjustment_page(page, after, place)
+      :corrections(_, after) => is_correction_page(page, after, place)
     }
 }
 
@@ -144,11 +217,14 @@ spec fn is_usage_page(
   state: State,
   period: Period,
   after: MeterId?,
-  unlisted: Int,
+  place: Place,
 ) -> Bool {
   next = page.next else return false
   page.adjustments.is_empty()
-    and next.unlisted == unlisted + page.usage.sum(it => it.total.adjustments)
+    and page.corrections.is_empty()
+    and next.unlisted == place.unlisted + page.usage.sum(it => it.total.adjustments)
+    and next.corrections_due
+      == place.corrections_due + page.usage.sum(it => it.total.correction_lines)
     and (every line in page.usage { follows(line.meter, after) and is_read(line.meter, next) })
     and (every id: MeterId {
       if follows(id, after) and is_read(id, next) and state.total(id, period) is not none {
@@ -158,18 +234,37 @@ spec fn is_usage_page(
     and match next.section {
       :usage(last) => last is some(id) and follows(id, after)
       :adjustments(_, last) => last is none
+      :corrections(_, _) => false
+    }
+}
+
+// Its lines come after those before it.
+spec fn is_adjustment_page(page: Page, after: Position?, place: Place) -> Bool {
+  next = page.next else return false
+  page.usage.is_empty()
+    and page.corrections.is_empty()
+    and (every line in page.adjustments { follows(line.position(), after) })
+    and next.unlisted == place.unlisted - page.adjustments.sum(it => it.reading.quantity)
+    and next.corrections_due == place.corrections_due
+    and match next.section {
+      :usage(_) => false
+      :adjustments(_, last) => last
+        == if page.adjustments.last() is some(line) { some(line.position()) } else { after }
+      :corrections(_, last) => last is none
     }
 }
 
 // Its lines come after those before it, and the last page leaves nothing unlisted.
-spec fn is_adjustment_page(page: Page, after: Position?, unlisted: Int) -> Bool {
+spec fn is_correction_page(page: Page, after: CorrectionPosition?, place: Place) -> Bool {
   page.usage.is_empty()
-    and (every line in page.adjustments { follows(line.position(), after) })
-    and (page.next?.unlisted else 0) == unlisted - page.adjustments.sum(it => it.reading.quantity)
+    and page.adjustments.is_empty()
+    and (every line in page.corrections { follows(line.position(), after) })
+    and (page.next?.unlisted else 0) == place.unlisted - page.corrections.sum(it => it.difference)
+    and (page.next?.corrections_due else 0) == place.corrections_due - page.corrections.size
     and if page.next is some(next) {
-      next.section is :adjustments(_, last)
+      next.section is :corrections(_, last)
         and last
-          == if page.adjustments.last() is some(line) { some(line.position()) } else { after }
+          == if page.corrections.last() is some(line) { some(line.position()) } else { after }
     }
 }
 
@@ -200,6 +295,23 @@ pub spec fn are_true_adjustments(lines: [AdjustmentLine], state: State, period: 
       and record.period < period
       and line.reading == record.reading
       and line.used_in == record.period
+      and state.customer(line.meter) == line.customer
+  })
+    and every j in 0..lines.size {
+      every i in 0..j { lines[i].position() < lines[j].position() }
+    }
+}
+
+// Each line is a stored late correction that changes this period's bill, and none has two.
+pub spec fn are_true_corrections(lines: [CorrectionLine], state: State, period: Period) -> Bool {
+  (every line in lines {
+    state.corrections.row((line.meter, line.id, line.number)) is some(correction)
+      and correction.billed_in == period
+      and correction.period < period
+      and correction.difference != 0
+      and line.difference == correction.difference
+      and line.used_at == correction.used_at
+      and line.used_in == correction.period
       and state.customer(line.meter) == line.customer
   })
     and every j in 0..lines.size {

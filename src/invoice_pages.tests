@@ -1,3 +1,5 @@
+import ./correction { Author }
+import ./correction_ledger { Occasion, SentCorrection }
 import ./ledger { Sender, SentRecord }
 import ./meter { Meter }
 import ./samples { at, month }
@@ -31,12 +33,22 @@ fn send(edit state: State, sent: Sent, now: Str) {
   _ = ledger.receive(edit state, Sender { meter, key_id: "k" }, [record], at(now))
 }
 
-// A state in which February has closed, after these records came.
-fn closed_after(records: [Sent]) -> State {
+// Gives the record with this meter and id the quantity, if there is one.
+fn correct(edit state: State, sent: Sent, now: Str) {
+  (meter, record) = (meters[sent.meter], ids[sent.id])
+  stored = state.records.get((meter, record)) else return
+  occasion = Occasion { meter, by: Author { id: "1", name: "bea" }, reason: "why", now: at(now) }
+  next = SentCorrection { record, number: stored.corrections() + 1, quantity: sent.quantity }
+  _ = correction_ledger.correct(edit state, occasion, [next])
+}
+
+// A state in which February has closed, after these records came and then these corrections.
+fn closed_after(records: [Sent], corrections: [Sent] = []) -> State {
   var state = State {}
   state.calendar.set_grace(48h, at("2027-03-01T00:00:00Z"))
   for id in meters { state.meters.insert(id, Meter { customer: "of-{id}" }) }
   for sent in records { send(edit state, sent, "2027-03-01T00:00:00Z") }
+  for sent in corrections { correct(edit state, sent, "2027-03-01T00:00:00Z") }
   state.calendar.close_due(at("2027-03-03T00:00:00Z"))
   state
 }
@@ -46,10 +58,14 @@ fn download(edit state: State, size: PageSize, meanwhile: fn(edit State)) -> Lis
   var lines = List<Text>(), place = Place {}
   loop {
     page = read_page(state, february(), place, size)
-    expect page.usage.size + page.adjustments.size <= size
+    expect page.usage.size + page.adjustments.size + page.corrections.size <= size
     for it in page.usage { lines.push("{it.customer} {it.meter} {it.total.usage}") }
     for it in page.adjustments {
       lines.push("{it.customer} {it.meter} {it.id} {it.reading.quantity} {it.reading.at}")
+    }
+
+    for it in page.corrections {
+      lines.push("{it.customer} {it.meter} {it.id} by {it.difference} {it.used_at}")
     }
 
     place = page.next else return lines
@@ -57,14 +73,25 @@ fn download(edit state: State, size: PageSize, meanwhile: fn(edit State)) -> Lis
   }
 }
 
-fn expected_lines(records: [Sent]) -> List<Text> {
+fn expected_lines(records: [Sent], corrections: [Sent]) -> List<Text> {
   var firsts = List<Sent>(), lines = List<Text>()
   for sent in records {
     if not firsts.any(it => it.meter == sent.meter and it.id == sent.id) { firsts.push(sent) }
   }
 
+  var standing = firsts.sorted_by(it => (it.meter, it.time, it.id)), corrected = List<Text>()
+  for edit record in standing {
+    meter = meters[record.meter]
+    for it in corrections.filter(it => it.meter == record.meter and it.id == record.id) {
+      difference = Int(it.quantity) - Int(record.quantity)
+      record.quantity = it.quantity
+      if record.time >= 4 or difference == 0 { continue }
+      corrected.push("of-{meter} {meter} {ids[it.id]} by {difference} {at(times[record.time])}")
+    }
+  }
+
   for number, meter in meters {
-    own = firsts.filter(it => it.meter == number and it.time <= 4)
+    own = standing.filter(it => it.meter == number and it.time <= 4)
     usage = own.sum(it => if it.time == 4 { Int(it.quantity) } else { 0 })
     if not own.is_empty() { lines.push("of-{meter} {meter} {usage}") }
   }
@@ -74,17 +101,22 @@ fn expected_lines(records: [Sent]) -> List<Text> {
     lines.push("of-{meter} {meter} {ids[it.id]} {it.quantity} {at(times[it.time])}")
   }
 
-  lines
+  lines + corrected
 }
 
 test "pages of any size have each line once, whatever comes in between them" (
   in_time: List<Sent>,
+  corrections: List<Sent>,
   later: List<Sent>,
   size: Few,
 ) {
-  var state = closed_after(in_time), pages = 0
+  var state = closed_after(in_time, corrections), pages = 0
   lines = download(edit state, size, changing => {
-    if later.get(pages) is some(sent) { send(edit changing, sent, "2027-03-04T00:00:00Z") }
+    if later.get(pages) is some(sent) {
+      correct(edit changing, sent, "2027-03-04T00:00:00Z")
+      send(edit changing, sent, "2027-03-04T00:00:00Z")
+    }
+
     if pages < 3 {
       changing.meters.insert("m1-{pages}", Meter { customer: "new" })
     }
@@ -92,7 +124,7 @@ test "pages of any size have each line once, whatever comes in between them" (
     pages += 1
   })
 
-  expect lines == expected_lines(in_time)
+  expect lines == expected_lines(in_time, corrections)
 }
 
 fn with_two_adjustments() -> State {
@@ -112,4 +144,21 @@ test "a download stops if the index goes back to its first page" {
   state = with_two_adjustments()
   second = Place { section: :adjustments("", ("M", at(times[2]), "a")), unlisted: 12 }
   expect read_page(state, february(), second, 2) fails :repeated_or_out_of_order
+}
+
+// A late record of 5, which is corrected to 7 and back.
+fn with_two_corrections() -> State {
+  sent = Sent { meter: 0, id: 0, time: 2, quantity: 5 }
+  closed_after([sent], [Sent { ..sent, quantity: 7 }, sent])
+}
+
+test "a download stops if corrections have gone missing, though they cancel out" {
+  var state = with_two_corrections()
+  for number in 1..=2 { state.corrections.remove(("M", "a", number)) }
+  expect download(edit state, 1, _ => {}) fails :wrong_count
+}
+
+test "a download stops if the corrections' index goes back to its first page" {
+  second = Place { section: :corrections("", ("M", at(times[2]), "a", 1)) }
+  expect read_page(with_two_corrections(), february(), second, 2) fails :repeated_or_out_of_order
 }

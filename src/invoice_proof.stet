@@ -69,7 +69,7 @@ spec fn is_right_so_far(
       some(:adjustments(_, after)) => every line in adjustments {
         not follows(line.position(), after)
       }
-      none => true
+      some(:corrections(_, _)) | none => true
     }
 }
 

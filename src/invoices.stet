@@ -1,4 +1,5 @@
-// A closed period's invoice lines, as CSV: each meter's usage, and then each adjustment.
+// A closed period's invoice lines, as CSV: each meter's usage, then each adjustment, and then each
+// late correction.
 import csv
 import error
 import server/http { Request }
@@ -6,7 +7,7 @@ import server/sheets
 import server/verbs { Verbs }
 import ./access { Reader }
 import ./calendar { Period }
-import ./invoice_pages { AdjustmentLine, Mismatch, Place, UsageLine, read_page }
+import ./invoice_pages { AdjustmentLine, CorrectionLine, Mismatch, Place, UsageLine, read_page }
 import ./state { database }
 
 pub fn add_routes(edit router: http.Router<Text>) {
@@ -50,6 +51,7 @@ fn download(_: Reader, edit out: http.Stream, request: Request, period: Period) 
 
       for line in page.usage { sheet.write_row(usage_row(period, line)) }
       for line in page.adjustments { sheet.write_row(adjustment_row(period, line)) }
+      for line in page.corrections { sheet.write_row(correction_row(period, line)) }
       to.add(sheet.take_text())
       place = page.next else break
     }
@@ -63,4 +65,9 @@ fn usage_row(period: Period, line: UsageLine) -> Row {
 fn adjustment_row(period: Period, line: AdjustmentLine) -> Row {
   AdjustmentLine { meter, customer, id, reading, used_in } = line
   ["{period}", "adjustment", customer, meter, "{reading.quantity}", "{used_in}", id, "{reading.at}"]
+}
+
+fn correction_row(period: Period, line: CorrectionLine) -> Row {
+  CorrectionLine { meter, customer, id, difference, used_at, used_in, .. } = line
+  ["{period}", "correction", customer, meter, "{difference}", "{used_in}", id, "{used_at}"]
 }

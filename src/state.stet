@@ -3,7 +3,7 @@ import server/saved_state { Tx }
 import server/store
 import ./access
 import ./calendar { Calendar, Period, is_during, period_of }
-import ./correction { Correction, CorrectionKey }
+import ./correction { Correction, CorrectionIndexes, CorrectionKey }
 import ./meter { Balance, Meter, Total }
 import ./names { CustomerId, MeterId, RecordId }
 import ./record { Record, RecordIndexes, ResendIndexes, ResendKey, Resends }
@@ -19,7 +19,8 @@ pub type State {
     store.Table(),
   pub resends: store.Table<(MeterId, RecordId, ResendKey), Resends, store.OnDisk, ResendIndexes> =
     store.Table(),
-  pub corrections: store.Table<CorrectionKey, Correction, store.OnDisk> = store.Table(),
+  pub corrections: store.Table<CorrectionKey, Correction, store.OnDisk, CorrectionIndexes> =
+    store.Table(),
 }
 
 pub State is store.Tables
