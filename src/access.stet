@@ -17,6 +17,9 @@ pub type Operator = verbs.HasRole<Text, operator_role>
 // Billing staff or an operator, who may read every customer's usage.
 pub type Reader = http.Staff<Text>
 
+// The same people may correct any meter's records.
+pub type Corrector = http.Staff<Text>
+
 // A route with these caller kinds takes a meter's key, and nothing else. No other route takes one.
 pub const meter_keys: [auth.Kind] = ["team_key"]
 

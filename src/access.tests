@@ -14,6 +14,7 @@ fn set_up_customer(name: Str) -> Customer {
   meter = install(olga, "{name}-meter", name)
   future = scenes.Usage { id: "{name}-c", at: "2031-01-01T00:00:00Z", quantity: 1 }
   _ = upload(meter, [february("{name}-a"), february("{name}-a", 6), january("{name}-b"), future])
+  expect scenes.correct(clerk, "{name}-meter", [scenes.fix("{name}-b", 1, 2)]).status() == 200
   Customer {
     people: [meter],
     staff: [olga, clerk],
@@ -21,7 +22,7 @@ fn set_up_customer(name: Str) -> Customer {
       "/meters/*", "/periods/*", "/conflicts", "/refusals", "/staff/*", "/logout", "/password",
     ],
     refused: [
-      (clerk, "POST DELETE /meters/*"),
+      (clerk, "POST DELETE /meters/* except /meters/:meter/corrections"),
       (clerk, "/staff/*"),
       (clerk, "POST /periods/close"),
     ],

@@ -23,6 +23,8 @@ data RecordView is Json {
   id: Text,
   at: Moment,
   quantity: Int,
+  standing_quantity: Int,
+  corrections: Int,
   period: Period,
   billed_in: Period,
   received_at: Moment,
@@ -36,6 +38,8 @@ fn RecordView.of(id: Str, record: Record, calendar: Calendar) -> RecordView {
     id,
     at: record.reading.at,
     quantity: record.reading.quantity,
+    standing_quantity: record.standing_quantity(),
+    corrections: record.corrections(),
     period: record.period,
     billed_in: record.billed_in,
     received_at: record.received_at,

@@ -86,6 +86,15 @@ pub fn outcomes(reply: Reply) -> List<Text> {
   List.filled_by(reply.int_at("results.size"), i => reply.text_at("results.{i}.outcome"))
 }
 
+pub data Fix is Json { record: Text, number: Int, quantity: Int }
+
+pub fn fix(record: Str, number: Int, quantity: Int) -> Fix { Fix { record, number, quantity } }
+
+pub fn correct(by: TestClient, meter: Str, fixes: [Fix], reason: Str = "spike") -> Reply {
+  body = json.object().put("reason", reason).put("corrections", fixes).finish()
+  by.post("/meters/{meter}/corrections", body)
+}
+
 // The job that closes periods notices a moved clock within 2 s.
 pub fn pass_cutoff(cutoff: Str) {
   move_clock_to(cutoff)
@@ -105,8 +114,12 @@ pub fn invoice(by: TestClient, period: Str) -> List<Text> {
 
 // A line for each entry in a page of refusals, with its meter, its customer and its two counts.
 pub fn refusal_lines(page: Reply) -> List<Text> {
-  fields = ["meter", "customer", "too_early_records", "malformed_batches"]
-  List.filled_by(page.int_at("refusals.size"), i => {
-    fields.map(name => page.json_at("refusals.{i}.{name}").replace(`"`, ""))[..].join(" ")
+  field_lines(page, "refusals", ["meter", "customer", "too_early_records", "malformed_batches"])
+}
+
+// A line for each item in one of a reply's lists, with these fields.
+pub fn field_lines(reply: Reply, list: Str, fields: [Str]) -> List<Text> {
+  List.filled_by(reply.int_at("{list}.size"), i => {
+    fields.map(name => reply.json_at("{list}.{i}.{name}").replace(`"`, ""))[..].join(" ")
   })
 }

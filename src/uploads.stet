@@ -1,5 +1,4 @@
 // The one route that a meter's key can use.
-import error
 import json { Json }
 import system
 import server/http { Request, Response, SignedIn }
@@ -7,8 +6,9 @@ import server/rate
 import server/rules
 import server/verbs { Verbs }
 import ./access
-import ./calendar { Calendar, Period }
+import ./calendar { Period }
 import ./ledger { Outcome, Sender, SentRecord }
+import ./periods { refuse_in_doubt }
 import ./state { State, database }
 
 pub fn add_routes(edit router: http.Router<Text>) {
@@ -71,13 +71,6 @@ fn save_malformed(caller: SignedIn<Text>, sender: Sender, reason: Str) {
     refuse_in_doubt(state.calendar, tx.now)
     ledger.count_malformed(edit state, sender.meter, reason, tx.now)
   })
-}
-
-// Nobody can say which period a record belongs in until the doubt ends, so the meter has to resend.
-fn refuse_in_doubt(calendar: Calendar, now: Moment) {
-  if calendar.is_in_doubt(now) {
-    fail error.unavailable("the clock is in doubt", code: "clock_in_doubt")
-  }
 }
 
 // privacy.stet proves that this reply doesn't depend on other meters, so keep all that an upload

@@ -1,0 +1,82 @@
+// Lets staff correct a meter's records.
+import error
+import json { Json }
+import server/http { Request, Response }
+import server/verbs { Verbs }
+import ./access { Corrector }
+import ./calendar { Period }
+import ./correction { Author, Correction, Reason }
+import ./correction_ledger { Occasion, Rejection, SentCorrection }
+import ./names { MeterId }
+import ./periods { refuse_in_doubt }
+import ./state { database }
+
+pub fn add_routes(edit router: http.Router<Text>) {
+  router.with(http.Options { max_body: 512 << 10 }, group => {
+    group.write("POST /meters/:meter/corrections", submit)
+  })
+}
+
+data CorrectionView is Json {
+  meter: Text,
+  record: Text,
+  number: Int,
+  quantity: Int,
+  difference: Int,
+  billed_in: Period,
+  reason: Text,
+  by: Text,
+  made_at: Moment,
+}
+
+fn CorrectionView.of(record: Str, number: Int, correction: Correction) -> CorrectionView {
+  CorrectionView {
+    meter: correction.meter,
+    record,
+    number,
+    quantity: correction.quantity,
+    difference: correction.difference,
+    billed_in: correction.billed_in,
+    reason: correction.reason,
+    by: correction.by.name,
+    made_at: correction.made_at,
+  }
+}
+
+type Batch = List<SentCorrection> where 1 <= it.size <= 1_000, "must have 1 to 1,000 corrections"
+data Submission is Json { reason: Reason, corrections: Batch }
+data Made is Json { corrections: List<CorrectionView> }
+
+// A request is one change, so it's saved whole or not at all. The numbers make a retry safe, so it
+// needs no idempotency key.
+fn submit(staff: Corrector, meter: MeterId, body: http.Later<Submission>) -> Response {
+  refuse_in_doubt(database.state().calendar, Clock.now())
+  Submission { reason, corrections: batch } = body.read()
+  made = database.change(staff, (state, tx) => {
+    // The clock may have jumped while the change waited for its turn.
+    refuse_in_doubt(state.calendar, tx.now)
+    _ = error.found(state.meters.get(meter))
+    member = tx.members.get(tx.user_id) else panic("the store has checked the caller")
+    by = Author { id: member.id, name: member.name }
+    correction_ledger.correct(edit state, Occasion { meter, by, reason, now: tx.now }, batch)
+  }) catch Rejection(rejection) {
+    return reject(rejection)
+  }
+
+  corrections =
+    List.filled_by(made.size, i => CorrectionView.of(batch[i].record, batch[i].number, made[i]))
+  http.json_of(200, Made { corrections })
+}
+
+// This is the shape of the server's other errors, which can't hold a text from the request.
+data Rejected is Json { error: Text, message: Text, record: Text }
+
+fn reject(rejection: Rejection) -> Response {
+  record = rejection.record
+  (status, code, message) = match rejection.obstacle {
+    :no_such_record => (404, "not_found", "the meter has no record {record}")
+    :wrong_number => (409, "wrong_number", "that isn't the number of {record}'s next correction")
+  }
+
+  http.json(u16(status), json.encode(Rejected { error: code, message, record }))
+}

@@ -1,0 +1,155 @@
+import server/scenarios { Reply, TestClient }
+import ./scenes {
+  Fix, Usage, correct, fix, install, invoice, log_in, move_clock_to, operator, outcomes,
+  pass_cutoff, upload,
+}
+
+with scenarios
+
+const february_cutoff = "2027-03-03T00:00:00Z"
+const march_cutoff = "2027-04-03T00:00:00Z"
+
+// Begins at midnight on 2027-03-01, and gives the scene ann's meter m1, and bea of the billing
+// staff.
+fn with_m1_and_bea(scene: fn(TestClient, TestClient)) {
+  scenes.with_new_data(() => {
+    scenes.start_with("")
+    olga = operator()
+    _ = scenes.hire(olga, "bea")
+    scene(install(olga, "m1"), log_in("bea"))
+  })
+}
+
+fn r1(quantity: Int) -> Usage { Usage { id: "r1", at: "2027-02-27T08:00:00Z", quantity } }
+
+// A line for each correction in a reply, with these fields.
+fn listed(reply: Reply, fields: [Str] = ["difference", "billed_in"]) -> List<Text> {
+  scenes.field_lines(reply, "corrections", fields)
+}
+
+// m1's closed total, pending adjustments, lifetime billed usage and unbilled usage.
+fn balance(by: TestClient) -> List<Int> {
+  statement = by.get("/meters/m1")
+  names: [Str] = ["closed_total", "pending_adjustments", "lifetime_billed", "unbilled"]
+  names.map(name => statement.int_at("balance.{name}"))
+}
+
+// Each of m1's records, with its first quantity, its standing one and its count of corrections.
+fn records(by: TestClient) -> List<Text> {
+  fields: [Str] = ["id", "quantity", "standing_quantity", "corrections"]
+  scenes.field_lines(by.get("/meters/m1/records"), "records", fields)
+}
+
+test "a spike that's corrected in time is never invoiced, though it's resent" {
+  with_m1_and_bea((m1, bea) => {
+    spike = r1(1_000_000_000)
+    _ = upload(m1, [spike, Usage { id: "r2", at: "2027-02-28T00:00:00Z", quantity: 30 }])
+    reply = correct(bea, "m1", [fix("r1", 1, 120)])
+    made_at = reply.text_at("corrections.0.made_at")
+    expect reply.status() == 200 and made_at.starts_with("2027-03-01T00:00:")
+    expect reply.json_at("corrections")
+      == `[{"meter":"m1","record":"r1","number":1,"quantity":120,"difference":-999999880,`
+        + `"billed_in":"2027-02","reason":"spike","by":"bea","made_at":"`
+        + made_at
+        + `"}]`
+    expect balance(bea) == [0, 0, 0, 150]
+
+    expect outcomes(upload(m1, [spike, r1(120)])) == ["merged", "conflict"]
+    expect records(bea) == ["r1 1000000000 120 1", "r2 30 30 0"]
+    told = bea.get("/meters/m1/records/r1")
+    expect told.json_at("record") == bea.get("/meters/m1/records").json_at("records.0")
+
+    pass_cutoff(february_cutoff)
+    expect invoice(log_in("bea"), "2027-02")[1..] == ["2027-02,usage,ann,m1,150,2027-02,,"]
+  })
+}
+
+test "late corrections leave the closed invoice alone, and each has a line on the next" {
+  with_m1_and_bea((m1, _) => {
+    _ = upload(m1, [r1(100)])
+    pass_cutoff(february_cutoff)
+    move_clock_to("2027-03-04T00:00:00Z")
+    var bea = log_in("bea")
+    closed = bea.get("/periods/2027-02/invoice.csv").body
+    expect listed(correct(bea, "m1", [fix("r1", 1, 40)])) == ["-60 2027-03"]
+    expect listed(correct(bea, "m1", [fix("r1", 2, 55)])) == ["15 2027-03"]
+    expect balance(bea) == [100, -45, 55, 0]
+    expect bea.get("/periods/2027-02/invoice.csv").body == closed
+
+    pass_cutoff(march_cutoff)
+    bea = log_in("bea")
+    expect balance(bea) == [55, 0, 55, 0]
+    expect invoice(bea, "2027-03")[1..] == [
+      "2027-03,usage,ann,m1,0,2027-03,,",
+      "2027-03,correction,ann,m1,-60,2027-02,r1,2027-02-27T08:00:00.000Z",
+      "2027-03,correction,ann,m1,15,2027-02,r1,2027-02-27T08:00:00.000Z",
+    ]
+  })
+}
+
+test "one request voids a pending adjustment, and corrects a later period's usage" {
+  with_m1_and_bea((m1, bea) => {
+    ancient = Usage { id: "r0", at: "1970-01-01T00:00:00Z", quantity: 9 }
+    _ = upload(m1, [ancient, scenes.march("r3", 20)])
+    expect listed(correct(bea, "m1", [fix("r0", 1, 0), fix("r3", 1, 25)]))
+      == ["-9 2027-02", "5 2027-03"]
+    expect balance(bea) == [0, 0, 0, 25]
+
+    pass_cutoff(february_cutoff)
+    pass_cutoff(march_cutoff)
+    olga = operator()
+    expect invoice(olga, "2027-02")[1..] == [
+      "2027-02,usage,ann,m1,0,2027-02,,",
+      "2027-02,adjustment,ann,m1,9,1970-01,r0,1970-01-01T00:00:00.000Z",
+      "2027-02,correction,ann,m1,-9,1970-01,r0,1970-01-01T00:00:00.000Z",
+    ]
+    expect invoice(olga, "2027-03")[1..] == ["2027-03,usage,ann,m1,25,2027-03,,"]
+  })
+}
+
+fn is_rejection(reply: Reply, status: Int, code: Str, record: Str) -> Bool {
+  reply.status() == status
+    and reply.text_at("error") == code
+    and reply.text_at("record") == record
+    and reply.text_at("message").contains(record)
+}
+
+test "a request is saved whole or not at all, and its rejection names the record" {
+  with_m1_and_bea((m1, bea) => {
+    _ = upload(m1, [r1(100)])
+    first = fix("r1", 1, 50)
+    expect is_rejection(correct(bea, "m1", [first, fix("r9", 1, 5)]), 404, "not_found", "r9")
+    for number in [-1, 0, 1, 3] {
+      reply = correct(bea, "m1", [first, fix("r1", number, 5)])
+      expect is_rejection(reply, 409, "wrong_number", "r1")
+    }
+
+    expect correct(bea, "m9", [first]).text_at("error") == "not_found"
+    expect correct(bea, "m9", [first]).status() == 404
+    expect records(bea) == ["r1 100 100 0"] and balance(bea) == [0, 0, 0, 100]
+    expect bea.get("/refusals").int_at("refusals.size") == 0
+  })
+}
+
+test "a malformed request gets 400, and is no refusal of the meter's" {
+  with_m1_and_bea((m1, bea) => {
+    _ = upload(m1, [r1(100)])
+    good = fix("r1", 1, 1_000_000_000)
+    too_many = List.filled_by(1_001, i => fix("r1", i + 1, 5))
+    for batch in [too_many, [], [fix("r1", 1, -1)], [fix("r1", 1, 1_000_000_001)]] {
+      expect correct(bea, "m1", batch).status() == 400
+    }
+
+    for reason in ["", " \t\n", "é".repeat(201)] {
+      expect correct(bea, "m1", [good], reason).status() == 400
+    }
+
+    retimed = `{"record":"r1","number":1,"quantity":5,"at":"2027-02-01T00:00:00Z"}`
+    for body in ["", `{"reason":"why"}`, `{"reason":"why","corrections":[` + retimed + "]}"] {
+      expect bea.post("/meters/m1/corrections", body).status() == 400
+    }
+
+    expect bea.get("/refusals").int_at("refusals.size") == 0
+    expect correct(bea, "m1", [good], "é".repeat(200)).status() == 200
+  })
+}
