@@ -19,7 +19,8 @@ fn set_up_customer(name: Str) -> Customer {
     people: [meter],
     staff: [olga, clerk],
     staff_only: [
-      "/meters/*", "/periods/*", "/conflicts", "/refusals", "/staff/*", "/logout", "/password",
+      "/meters/*", "/periods/*", "/conflicts", "/corrections", "/refusals", "/staff/*", "/logout",
+      "/password",
     ],
     refused: [
       (clerk, "POST DELETE /meters/* except /meters/:meter/corrections"),

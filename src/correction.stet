@@ -26,17 +26,24 @@ pub data Correction {
   reason: Reason,
   by: Author,
   made_at: Moment,
+  serial: Int,  // how many corrections were saved before it, of any record
 } where period <= billed_in
 
 pub fn Correction.is_late(self) -> Bool { @billed_in != @period }
 
 pub fn Correction.has_line(self) -> Bool { @is_late() and @difference != 0 }
 
-// Invoice lines are found by the period that they're billed in, and then by meter and time.
-pub data CorrectionIndexes { lines: store.Index<(Period, MeterId, Moment)> }
+pub data CorrectionIndexes {
+  // A time wouldn't put one request's corrections in order, and the clock can be set back.
+  as_saved: store.Index<Int>,
+
+  // Invoice lines are found by the period that they're billed in, and then by meter and time.
+  lines: store.Index<(Period, MeterId, Moment)>,
+}
 
 pub CorrectionIndexes is store.Indexes<CorrectionKey, Correction> {
   fn add_keys(edit self, _key: CorrectionKey, correction: Correction) {
+    @as_saved.add(correction.serial)
     if correction.has_line() {
       @lines.add((correction.billed_in, correction.meter, correction.used_at))
     }

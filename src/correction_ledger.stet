@@ -45,6 +45,7 @@ fn correct_one(edit state: State, occasion: Occasion, sent: SentCorrection) -> C
     reason: occasion.reason,
     by: occasion.by,
     made_at: occasion.now,
+    serial: state.corrections.size(),
   }
 
   var meter = state.meters.get(occasion.meter) else panic("a record's meter is never removed")

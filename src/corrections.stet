@@ -1,13 +1,14 @@
-// Lets staff correct a meter's records.
+// Lets staff correct a meter's records, and lists what they've corrected.
 import error
 import json { Json }
 import server/http { Request, Response }
 import server/verbs { Verbs }
-import ./access { Corrector }
+import ./access { Corrector, Reader }
 import ./calendar { Period }
 import ./correction { Author, Correction, Reason }
 import ./correction_ledger { Occasion, Rejection, SentCorrection }
-import ./names { MeterId }
+import ./names { MeterId, RecordId }
+import ./paging { Paging }
 import ./periods { refuse_in_doubt }
 import ./state { database }
 
@@ -15,6 +16,9 @@ pub fn add_routes(edit router: http.Router<Text>) {
   router.with(http.Options { max_body: 512 << 10 }, group => {
     group.write("POST /meters/:meter/corrections", submit)
   })
+
+  router.read("GET /meters/:meter/records/:id/corrections", list_of_record)
+  router.read("GET /corrections", list_all)
 }
 
 data CorrectionView is Json {
@@ -79,4 +83,30 @@ fn reject(rejection: Rejection) -> Response {
   }
 
   http.json(u16(status), json.encode(Rejected { error: code, message, record }))
+}
+
+data CorrectionPage { corrections: List<CorrectionView>, next: Text? }
+CorrectionPage is Json { writes_null = true }
+
+fn list_of_record(
+  _: Reader,
+  request: Request,
+  meter: MeterId,
+  id: RecordId,
+  paging: Paging,
+) -> CorrectionPage {
+  database.read(request, state => {
+    _ = error.found(state.records.get((meter, id)))
+    rows = state.corrections.all().under((meter, id))
+    page = rows.page(paging.from, paging.limit, (key, it) => CorrectionView.of(key.1, key.2, it))
+    CorrectionPage { corrections: page.items, next: page.next }
+  })
+}
+
+fn list_all(_: Reader, request: Request, paging: Paging) -> CorrectionPage {
+  database.read(request, state => {
+    rows = state.corrections.all_by(it => it.as_saved).reversed()
+    page = rows.page(paging.from, paging.limit, (key, it) => CorrectionView.of(key.1, key.2, it))
+    CorrectionPage { corrections: page.items, next: page.next }
+  })
 }

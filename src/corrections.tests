@@ -1,4 +1,6 @@
-import server/scenarios { Reply, TestClient }
+import json
+import tasks
+import server/scenarios { Reply, TestClient, kill }
 import ./scenes {
   Fix, Usage, correct, fix, install, invoice, log_in, move_clock_to, operator, outcomes,
   pass_cutoff, upload,
@@ -8,6 +10,7 @@ with scenarios
 
 const february_cutoff = "2027-03-03T00:00:00Z"
 const march_cutoff = "2027-04-03T00:00:00Z"
+const r1_trail = "/meters/m1/records/r1/corrections"
 
 // Begins at midnight on 2027-03-01, and gives the scene ann's meter m1, and bea of the billing
 // staff.
@@ -126,6 +129,7 @@ test "a request is saved whole or not at all, and its rejection names the record
 
     expect correct(bea, "m9", [first]).text_at("error") == "not_found"
     expect correct(bea, "m9", [first]).status() == 404
+    expect listed(bea.get("/corrections")) == [] and listed(bea.get(r1_trail)) == []
     expect records(bea) == ["r1 100 100 0"] and balance(bea) == [0, 0, 0, 100]
     expect bea.get("/refusals").int_at("refusals.size") == 0
   })
@@ -151,5 +155,103 @@ test "a malformed request gets 400, and is no refusal of the meter's" {
 
     expect bea.get("/refusals").int_at("refusals.size") == 0
     expect correct(bea, "m1", [good], "é".repeat(200)).status() == 200
+  })
+}
+
+test "a meter can't make or read a correction" {
+  with_m1_and_bea((m1, _) => {
+    _ = upload(m1, [r1(100)])
+    for reply in [correct(m1, "m1", [fix("r1", 1, 0)]), m1.get(r1_trail), m1.get("/corrections")] {
+      expect reply.status() == 401
+    }
+  })
+}
+
+test "of two people who send the same number at once, one succeeds" {
+  with_m1_and_bea((m1, bea) => {
+    _ = upload(m1, [r1(100)])
+    staff = [bea, operator()]
+    replies = simulate(only: [], () => {
+      tasks.map_index(2, i => correct(staff[i], "m1", [fix("r1", 1, i)]))
+    })
+
+    winner = replies.find_where(it => it.status() == 200) else panic("neither succeeded")
+    expect is_rejection(replies[1 - winner], 409, "wrong_number", "r1")
+    expect is_rejection(correct(bea, "m1", [fix("r1", 3, 70)]), 409, "wrong_number", "r1")
+
+    expect correct(bea, "m1", [fix("r1", 2, 60), fix("r1", 3, 70)]).status() == 200
+    expect balance(bea) == [0, 0, 0, 70]
+    expect listed(bea.get(r1_trail), ["number", "quantity", "by"])
+      == ["1 {winner} {["bea", "olga"][winner]}", "2 60 bea", "3 70 bea"]
+  })
+}
+
+test "a correction at the cutoff is late, and waits while the clock is in doubt" {
+  with_m1_and_bea((m1, _) => {
+    _ = upload(m1, [r1(100)])
+    move_clock_to("2027-03-02T23:59:00Z")
+    var bea = log_in("bea")
+    move_clock_to(february_cutoff)
+    expect listed(correct(bea, "m1", [fix("r1", 1, 90)])) == ["-10 2027-03"]
+    expect invoice(bea, "2027-02")[1..] == ["2027-02,usage,ann,m1,100,2027-02,,"]
+
+    kill()
+    move_clock_to("2027-05-10T00:00:00Z")
+    scenes.start_with("")
+    bea = log_in("bea")
+    for (meter, quantity) in [("m1", 80), ("m1", -1), ("m9", 80)] {
+      reply = correct(bea, meter, [fix("r1", 2, quantity)])
+      expect reply.status() == 503 and reply.text_at("error") == "clock_in_doubt"
+    }
+
+    expect listed(bea.get(r1_trail)) == ["-10 2027-03"]
+    expect listed(bea.get("/corrections")) == ["-10 2027-03"]
+
+    expect scenes.close_through(operator(), "2027-04").status() == 200
+    expect listed(correct(bea, "m1", [fix("r1", 2, 80)])) == ["-10 2027-05"]
+    expect balance(bea) == [90, -10, 80, 0]
+  })
+}
+
+test "a full request outlasts its author and a crash" {
+  with_m1_and_bea((m1, _) => {
+    ids = List.filled_by(1_000, i => i.zero_pad(64))
+    _ = upload(m1, ids.map(id => scenes.february(id, 3)))
+    pass_cutoff(february_cutoff)
+    expect correct(log_in("bea"), "m1", ids.map(id => fix(id, 1, 0))).status() == 200
+
+    olga = operator()
+    beas_id = olga.get("/staff").text_at("staff.1.id")
+    expect olga.delete("/staff/{beas_id}").status() == 204
+    scenarios.power_loss()
+    scenes.start_with("")
+    page = json.parse(olga.get("/corrections?limit=1000").body)
+    expect page.at("corrections").items().map(it => "{it.at("record").text()} {it.at("by").text()}")
+      == ids.reversed().map(id => "{id} bea")
+    expect balance(olga) == [3_000, -3_000, 0, 0]
+
+    pass_cutoff(march_cutoff)
+    lines = invoice(operator(), "2027-03")
+    expect lines[1] == "2027-03,usage,ann,m1,0,2027-03,,"
+    expect lines[2..]
+      == ids.map(id => "2027-03,correction,ann,m1,-3,2027-02,{id},2027-02-20T00:00:00.000Z")
+  })
+}
+
+test "corrections are listed in pages, by number or newest first, though the clock goes back" {
+  with_m1_and_bea((m1, bea) => {
+    _ = upload(m1, [r1(100), scenes.february("r10")])
+    _ = upload(install(operator(), "m2"), [r1(100)])
+    move_clock_to("2027-03-01T02:00:00Z")
+    _ = correct(bea, "m2", [fix("r1", 1, 21)])
+    move_clock_to("2027-03-01T01:00:00Z")
+    _ = correct(bea, "m1", [fix("r10", 1, 20)] + List.filled_by(11, i => fix("r1", i + 1, i + 1)))
+
+    in_order = List.filled_by(11, i => "{i + 1}")
+    expect scenes.each_in_pages(bea, r1_trail, "corrections", "quantity") == in_order
+    expect scenes.each_in_pages(bea, "/corrections", "corrections", "quantity")
+      == in_order.reversed() + ["20", "21"]
+    expect bea.get("/meters/m2/records/r10/corrections").status() == 404
+    expect bea.get("/meters/m9/records/r1/corrections").status() == 404
   })
 }

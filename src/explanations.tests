@@ -1,6 +1,7 @@
-import server/scenarios { TestClient, power_loss, start, wait }
+import server/scenarios { power_loss, start, wait }
 import ./scenes {
-  Usage, february, install, january, move_clock_to, operator, rotate, upload, with_server,
+  Usage, each_in_pages, february, install, january, move_clock_to, operator, rotate, upload,
+  with_server,
 }
 
 with scenarios
@@ -87,17 +88,6 @@ test "a meter's list has only its own records" {
     expect olga.get("/meters/m1/records/c").status() == 404
     expect olga.get("/meters/m2/records").status() == 404
   })
-}
-
-// Reads one field of every item in a list, by pages of two.
-fn each_in_pages(by: TestClient, path: Str, list: Str, field: Str) -> List<Text> {
-  var found = List<Text>(), from = ""
-  loop {
-    page = by.get("{path}?limit=2&from={from}")
-    for i in 0..page.int_at("{list}.size") { found.push(page.text_at("{list}.{i}.{field}")) }
-    if page.json_at("next") == "null" { return found }
-    from = page.text_at("next")
-  }
 }
 
 test "no conflict is lost between pages, though they came together and barely differ" {

@@ -123,3 +123,14 @@ pub fn field_lines(reply: Reply, list: Str, fields: [Str]) -> List<Text> {
     fields.map(name => reply.json_at("{list}.{i}.{name}").replace(`"`, ""))[..].join(" ")
   })
 }
+
+// Reads one field of every item in a list, by pages of two.
+pub fn each_in_pages(by: TestClient, path: Str, list: Str, field: Str) -> List<Text> {
+  var found = List<Text>(), from = ""
+  loop {
+    page = by.get("{path}?limit=2&from={from}")
+    for i in 0..page.int_at("{list}.size") { found.push(page.text_at("{list}.{i}.{field}")) }
+    if page.json_at("next") == "null" { return found }
+    from = page.text_at("next")
+  }
+}

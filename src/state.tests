@@ -46,6 +46,7 @@ fn new_correction(number: Int) -> Correction {
     reason: "why",
     by: Author { id: "bea", name: "Bea" },
     made_at: now(),
+    serial: number - 1,
   }
 }
 
