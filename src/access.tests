@@ -14,7 +14,9 @@ fn set_up_customer(name: Str) -> Customer {
   meter = install(olga, "{name}-meter", name)
   future = scenes.Usage { id: "{name}-c", at: "2031-01-01T00:00:00Z", quantity: 1 }
   _ = upload(meter, [february("{name}-a"), february("{name}-a", 6), january("{name}-b"), future])
-  expect scenes.correct(clerk, "{name}-meter", [scenes.fix("{name}-b", 1, 2)]).status() == 200
+  _ = upload(meter, [february("{name}-a", 7)])
+  fixes = [scenes.fix("{name}-b", 1, 2), scenes.settling(february("{name}-a", 7), 1, 7)]
+  expect scenes.correct(clerk, "{name}-meter", fixes).status() == 200
   Customer {
     people: [meter],
     staff: [olga, clerk],

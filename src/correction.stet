@@ -2,7 +2,7 @@
 import server/store
 import ./calendar { Period }
 import ./names { MeterId, RecordId }
-import ./record { Quantity }
+import ./record { Quantity, Reading }
 
 pub type Reason = Text
   where it.char_count() <= 200 and not it.is_blank(), "must be 1 to 200 characters, and not blank"
@@ -23,6 +23,7 @@ pub data Correction {
   quantity: Quantity,
   difference: Int,  // from the standing quantity before
   billed_in: Period,
+  settles: Reading?,
   reason: Reason,
   by: Author,
   made_at: Moment,

@@ -2,15 +2,20 @@
 import json { Json }
 import ./correction { Author, Correction, Reason }
 import ./names { MeterId, RecordId }
-import ./record { Quantity, Record, Standing, billing_period }
+import ./record { Quantity, Reading, Record, Resends, Standing, billing_period }
 import ./state { State }
 
-pub data SentCorrection is Json { record: RecordId, number: Int, quantity: Quantity }
+pub data SentCorrection is Json {
+  record: RecordId,
+  number: Int,
+  quantity: Quantity,
+  settles: Reading? = none,
+}
 
 // What the corrections of one request have in common.
 pub data Occasion { meter: MeterId, by: Author, reason: Reason, now: Moment }
 
-pub type Obstacle = no_such_record | wrong_number
+pub type Obstacle = no_such_record | wrong_number | no_such_conflict
 
 pub data Rejection { record: RecordId, obstacle: Obstacle }
 
@@ -35,6 +40,8 @@ fn correct_one(edit state: State, occasion: Occasion, sent: SentCorrection) -> C
     fail Rejection { record: sent.record, obstacle: :wrong_number }
   }
 
+  if sent.settles is some(reading) { settle(edit state, occasion.meter, sent, reading) }
+
   correction = Correction {
     meter: occasion.meter,
     used_at: record.reading.at,
@@ -42,6 +49,7 @@ fn correct_one(edit state: State, occasion: Occasion, sent: SentCorrection) -> C
     quantity: sent.quantity,
     difference: sent.quantity - record.standing_quantity(),
     billed_in: billing_period(record.period, state.calendar.first_open),
+    settles: sent.settles,
     reason: occasion.reason,
     by: occasion.by,
     made_at: occasion.now,
@@ -56,4 +64,16 @@ fn correct_one(edit state: State, occasion: Occasion, sent: SentCorrection) -> C
   state.records.put(key, Record { ..record, standing })
   state.corrections.insert((occasion.meter, sent.record, sent.number), correction)
   correction
+}
+
+// Takes a reading off the list of conflicts, under each key that has sent it.
+fn settle(edit state: State, meter: MeterId, sent: SentCorrection, reading: Reading) {
+  rows = state.conflicts_of(meter, sent.record, reading)
+  if not rows.any(((_, resends)) => resends.is_listed()) {
+    fail Rejection { record: sent.record, obstacle: :no_such_conflict }
+  }
+
+  for (key, resends) in rows {
+    state.resends.put(key, Resends { ..resends, settled_by: sent.number })
+  }
 }

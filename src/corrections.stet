@@ -10,6 +10,7 @@ import ./correction_ledger { Occasion, Rejection, SentCorrection }
 import ./names { MeterId, RecordId }
 import ./paging { Paging }
 import ./periods { refuse_in_doubt }
+import ./record { Reading }
 import ./state { database }
 
 pub fn add_routes(edit router: http.Router<Text>) {
@@ -31,6 +32,7 @@ data CorrectionView is Json {
   reason: Text,
   by: Text,
   made_at: Moment,
+  settles: Reading?,
 }
 
 fn CorrectionView.of(record: Str, number: Int, correction: Correction) -> CorrectionView {
@@ -44,6 +46,7 @@ fn CorrectionView.of(record: Str, number: Int, correction: Correction) -> Correc
     reason: correction.reason,
     by: correction.by.name,
     made_at: correction.made_at,
+    settles: correction.settles,
   }
 }
 
@@ -80,6 +83,7 @@ fn reject(rejection: Rejection) -> Response {
   (status, code, message) = match rejection.obstacle {
     :no_such_record => (404, "not_found", "the meter has no record {record}")
     :wrong_number => (409, "wrong_number", "that isn't the number of {record}'s next correction")
+    :no_such_conflict => (409, "no_such_conflict", "that isn't a listed conflict of {record}")
   }
 
   http.json(u16(status), json.encode(Rejected { error: code, message, record }))

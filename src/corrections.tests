@@ -3,7 +3,7 @@ import tasks
 import server/scenarios { Reply, TestClient, kill }
 import ./scenes {
   Fix, Usage, correct, fix, install, invoice, log_in, move_clock_to, operator, outcomes,
-  pass_cutoff, upload,
+  pass_cutoff, settling, upload,
 }
 
 with scenarios
@@ -253,5 +253,75 @@ test "corrections are listed in pages, by number or newest first, though the clo
       == in_order.reversed() + ["20", "21"]
     expect bea.get("/meters/m2/records/r10/corrections").status() == 404
     expect bea.get("/meters/m9/records/r1/corrections").status() == 404
+  })
+}
+
+fn conflicts(by: TestClient) -> List<Text> {
+  scenes.field_lines(by.get("/conflicts"), "conflicts", ["meter", "id", "quantity"]).sorted()
+}
+
+test "a conflict that's dismissed or accepted leaves the list for good" {
+  with_m1_and_bea((m1, _) => {
+    for quantity in [5, 7, 8] { _ = upload(m1, [r1(quantity)]) }
+    pass_cutoff(february_cutoff)
+    bea = log_in("bea")
+    dismissed = correct(bea, "m1", [settling(r1(8), 1, 5)])
+    expect listed(dismissed) == ["0 2027-03"]
+    expect dismissed.json_at("corrections.0.settles")
+      == `{"at":"2027-02-27T08:00:00.000Z","quantity":8}`
+    expect bea.get(r1_trail).json_at("corrections") == dismissed.json_at("corrections")
+    expect scenes.field_lines(bea.get("/meters/m1"), "periods", ["period"]) == ["2027-02"]
+    expect conflicts(bea) == ["m1 r1 7"]
+
+    expect listed(correct(bea, "m1", [settling(r1(7), 2, 7)])) == ["2 2027-03"]
+    expect conflicts(bea) == []
+    expect is_rejection(correct(bea, "m1", [settling(r1(8), 3, 7)]), 409, "no_such_conflict", "r1")
+
+    rotated = scenes.rotate(operator(), "m1")
+    expect outcomes(upload(rotated, [r1(7), r1(9)])) == ["conflict", "conflict"]
+    expect conflicts(bea) == ["m1 r1 9"]
+    told = bea.get("/meters/m1/records/r1")
+    expect scenes.field_lines(told, "resends", ["quantity", "settled"])
+      == ["7 true", "8 true", "7 true", "9 false"]
+    for i, number in [2, 1, 2] {
+      expect told.text_at("resends.{i}.why").contains("correction {number}")
+    }
+
+    pass_cutoff(march_cutoff)
+    expect invoice(operator(), "2027-03")[1..] == [
+      "2027-03,usage,ann,m1,0,2027-03,,",
+      "2027-03,correction,ann,m1,2,2027-02,r1,2027-02-27T08:00:00.000Z",
+    ]
+  })
+}
+
+test "settling takes a reading off the list under every key, and no other reading" {
+  with_m1_and_bea((m1, bea) => {
+    retimed = Usage { ..r1(7), at: "2027-02-27T08:00:00.000001Z" }
+    _ = upload(m1, [
+      r1(5),
+      r1(5),
+      r1(7),
+      retimed,
+      Usage { ..r1(5), id: "r2" },
+      Usage { ..r1(7), id: "r2" },
+    ])
+    _ = upload(install(operator(), "m2"), [r1(5), r1(7), r1(6)])
+    rotated = scenes.rotate(operator(), "m1")
+    _ = upload(rotated, [r1(7)])
+    before = conflicts(bea)
+
+    // These name a merged resend, another meter's conflict, and one that the request has settled.
+    accepted = settling(Usage { ..r1(7), at: "2027-02-27T09:00:00+01:00" }, 1, 7)
+    for other in [r1(5), r1(6), r1(7)] {
+      reply = correct(bea, "m1", [accepted, settling(other, 2, 7)])
+      expect is_rejection(reply, 409, "no_such_conflict", "r1") and conflicts(bea) == before
+    }
+
+    expect correct(bea, "m1", [accepted]).status() == 200
+    expect outcomes(upload(rotated, [r1(7), r1(5)])) == ["conflict", "merged"]
+    expect conflicts(bea) == ["m1 r1 7", "m1 r2 7", "m2 r1 6", "m2 r1 7"]
+    expect correct(bea, "m1", [settling(retimed, 2, 7)]).status() == 200
+    expect conflicts(bea) == ["m1 r2 7", "m2 r1 6", "m2 r1 7"]
   })
 }

@@ -74,6 +74,7 @@ data ResendView is Json {
   first_received_at: Moment,
   last_received_at: Moment,
   outcome: Verdict,
+  settled: Bool,
   why: Text,
 }
 
@@ -93,14 +94,21 @@ fn ResendView.of(
     first_received_at: resends.first_at,
     last_received_at: resends.last_at,
     outcome: if resends.is_conflict { :conflict } else { :merged },
+    settled: resends.settled_by is not none,
     why: why_not_billed(sent, resends, first),
   }
 }
 
 fn why_not_billed(sent: ResendKey, resends: Resends, first: Record) -> Text {
   if resends.is_conflict {
+    verdict: Text = if resends.settled_by is some(number) {
+      "Staff settled this conflict in correction {number} of that record."
+    } else {
+      "That record stands, and this one is not billed."
+    }
+
     return "The meter had already used this id for {first.reading.quantity} at {first.reading.at}. "
-      + "That record stands, and this one is not billed."
+      + verdict
   }
 
   key = if sent.key_id == first.key_id { "the same key" } else { "an earlier key" }
@@ -147,7 +155,8 @@ fn list_records(_: Reader, request: Request, meter: MeterId, paging: Paging) -> 
 data ConflictPage { conflicts: List<ResendView>, next: Text? }
 ConflictPage is Json { writes_null = true }
 
-// A conflict may be real usage that nobody is billed for, so staff can see them all, newest first.
+// A conflict may be real usage that nobody is billed for, so staff see each until it's settled,
+// newest first.
 fn list_conflicts(_: Reader, request: Request, paging: Paging) -> ConflictPage {
   database.read(request, state => {
     rows = state.resends.all_by(it => it.conflicts).reversed()

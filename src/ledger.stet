@@ -125,8 +125,20 @@ fn receive_one(edit state: State, sender: Sender, sent: SentRecord, now: Moment)
     is_conflict = first.reading != reading
     resend = ResendKey { key_id: sender.key_id, at: sent.at, quantity: sent.quantity }
     key = (sender.meter, sent.id, resend)
-    so_far = state.resends.get(key)
-      else Resends { times: 0, first_at: now, last_at: now, is_conflict }
+    so_far = state.resends.get(key) else Resends {
+      times: 0,
+      first_at: now,
+      last_at: now,
+      is_conflict,
+
+      // A new key doesn't bring a settled conflict back.
+      settled_by: if is_conflict and first.corrections() > 0 {
+        state.conflicts_of(sender.meter, sent.id, reading).first()?.1.settled_by
+      } else {
+        none
+      },
+    }
+
     state.resends.put(key, Resends { ..so_far, times: so_far.times + 1, last_at: now })
     return if is_conflict { :conflict } else { :merged }
   }

@@ -1,4 +1,5 @@
 // A usage record, and the period that it's billed in.
+import json { Json }
 import server/store
 import ./calendar { Period }
 import ./names { MeterId, RecordId }
@@ -7,7 +8,7 @@ import ./names { MeterId, RecordId }
 pub type Quantity = Int where 0 <= it <= 1_000_000_000
 
 // What a meter says: when the usage took place, and how much it was.
-pub data Reading { at: Moment, quantity: Quantity }
+pub data Reading is Json { at: Moment, quantity: Quantity }
 
 // What a record's latest correction left it with.
 pub data Standing { quantity: Quantity, corrections: Size }
@@ -49,20 +50,34 @@ pub fn billing_period(period: Period, first_open: Period) -> Period {
 
 // The times that a record's id came again with one key and one reading. A meter that's stuck
 // retrying only adds to the count.
-pub data Resends { times: Int, first_at: Moment, last_at: Moment, is_conflict: Bool }
+pub data Resends {
+  times: Int,
+  first_at: Moment,
+  last_at: Moment,
+  is_conflict: Bool,
+  settled_by: Int? = none,  // the number of one of the record's corrections
+}
+
+pub fn Resends.is_listed(self) -> Bool { @is_conflict and @settled_by is none }
 
 pub data ResendKey is Ordered { key_id: Text, at: Moment, quantity: Int }
 
-pub data ResendIndexes { conflicts: store.Index<Moment> }
+pub data ResendIndexes {
+  conflicts: store.Index<Moment>,  // those that are still listed
+
+  // A conflict has a row for each key that sent it, and they're settled together.
+  readings: store.Index<(MeterId, RecordId, Moment, Int)>,
+}
 
 pub ResendIndexes is store.Indexes<(MeterId, RecordId, ResendKey), Resends> {
-  fn add_keys(edit self, _key: (MeterId, RecordId, ResendKey), resends: Resends) {
-    claim if resends.is_conflict {
+  fn add_keys(edit self, key: (MeterId, RecordId, ResendKey), resends: Resends) {
+    claim if resends.is_conflict and resends.settled_by is none {
       @conflicts.has(resends.first_at)
     } else {
-      identical(self, old self)
+      identical(@conflicts, old @conflicts)
     }
 
-    if resends.is_conflict { @conflicts.add(resends.first_at) }
+    if resends.is_listed() { @conflicts.add(resends.first_at) }
+    if resends.is_conflict { @readings.add((key.0, key.1, key.2.at, key.2.quantity)) }
   }
 }

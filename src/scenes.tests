@@ -86,9 +86,15 @@ pub fn outcomes(reply: Reply) -> List<Text> {
   List.filled_by(reply.int_at("results.size"), i => reply.text_at("results.{i}.outcome"))
 }
 
-pub data Fix is Json { record: Text, number: Int, quantity: Int }
+pub data Settled is Json { at: Text, quantity: Int }
+pub data Fix is Json { record: Text, number: Int, quantity: Int, settles: Settled? = none }
 
 pub fn fix(record: Str, number: Int, quantity: Int) -> Fix { Fix { record, number, quantity } }
+
+pub fn settling(conflict: Usage, number: Int, quantity: Int) -> Fix {
+  settles = Settled { at: conflict.at, quantity: conflict.quantity }
+  Fix { record: conflict.id, number, quantity, settles }
+}
 
 pub fn correct(by: TestClient, meter: Str, fixes: [Fix], reason: Str = "spike") -> Reply {
   body = json.object().put("reason", reason).put("corrections", fixes).finish()

@@ -6,7 +6,7 @@ import ./calendar { Calendar, Period, is_during, period_of }
 import ./correction { Correction, CorrectionIndexes, CorrectionKey }
 import ./meter { Balance, Meter, Total }
 import ./names { CustomerId, MeterId, RecordId }
-import ./record { Record, RecordIndexes, ResendIndexes, ResendKey, Resends }
+import ./record { Reading, Record, RecordIndexes, ResendIndexes, ResendKey, Resends }
 import ./refusal { Refusals }
 
 pub type State {
@@ -148,6 +148,16 @@ pub State is saved_state.Stored {
       corrections.all_changes(before.corrections, (key, _, _) => after.follows_its_record(key))
     tx.guard_rule("a record stands as its corrections leave it", is_explained and is_in_turn)
 
+    is_settled_openly = resends.all_changes(before.resends, ((meter, id, sent), was, now) => {
+      number = now?.settled_by else return true
+      number == was?.settled_by
+        or (corrections.get((meter, id, number))?.settles is some(named)
+          and named.at == sent.at
+          and named.quantity == sent.quantity)
+    })
+
+    tx.guard_rule("a conflict is settled only by a correction that names it", is_settled_openly)
+
     by_staff = corrections.all_new_values(
       before.corrections,
       it => it.by.id,
@@ -199,13 +209,15 @@ fn State.follows_its_record(self, key: CorrectionKey) -> Bool {
     and correction.period == record.period
 }
 
-// A row of resends can only count more of them. Its first time is its place among the conflicts.
+// A row of resends can only count more of them. Its first time is its place among the conflicts,
+// until it's settled for good.
 pub fn keeps_resends(was: Resends?, now: Resends?) -> Bool {
   earlier = was else return true
   later = now else return false
   later.times >= earlier.times
     and later.first_at == earlier.first_at
     and later.is_conflict == earlier.is_conflict
+    and (earlier.settled_by is none or later.settled_by == earlier.settled_by)
 }
 
 pub fn keeps_refusals(was: Refusals?, now: Refusals?) -> Bool {
@@ -351,6 +363,16 @@ pub proof fn closed_bills_stay(first: State, second: State, third: State, period
   require second.bills_the_same_as(first, period), third.bills_the_same_as(second, period)
 
   claim third.bills_the_same_as(first, period)
+}
+
+// The rows of a conflicting reading, of which there's one for each key that sent it.
+pub fn State.conflicts_of(
+  self,
+  meter: MeterId,
+  id: RecordId,
+  reading: Reading,
+) -> List<((MeterId, RecordId, ResendKey), Resends)> {
+  @resends.all_with_key(it => it.readings, (meter, id, reading.at, reading.quantity)).to_list()
 }
 
 pub fn State.balance(self, id: MeterId) -> Balance? {

@@ -21,6 +21,10 @@ fn conflict_key() -> (MeterId, RecordId, ResendKey) {
   ("m1", "r0", ResendKey { key_id: "k1", at: now(), quantity: 6 })
 }
 
+fn settled_key() -> (MeterId, RecordId, ResendKey) {
+  ("m1", "r0", ResendKey { key_id: "k1", at: now(), quantity: 7 })
+}
+
 fn conflict() -> Resends {
   Resends { times: 2, first_at: now(), last_at: now(), is_conflict: true }
 }
@@ -43,6 +47,7 @@ fn new_correction(number: Int) -> Correction {
     quantity: 5 - 2 * number,
     difference: -2,
     billed_in: month("2027-03"),
+    settles: none,
     reason: "why",
     by: Author { id: "bea", name: "Bea" },
     made_at: now(),
@@ -75,6 +80,7 @@ fn broken_rule(
   add(edit before, "r0", new_record("2027-02", "2027-02"))
   correct(edit before, 1, new_correction(1))
   before.resends.put(conflict_key(), conflict())
+  before.resends.put(settled_key(), Resends { ..conflict(), settled_by: 1 })
   before.refusals.put("m1", refusals())
   var after = copy before, tx = saved_state.fake_tx(caller, when, role)
   make_edit(edit after)
@@ -263,4 +269,25 @@ test "no meter, job or other member of staff can make bea's correction" {
   (caller, role) = each(("key:k1", 0), ("", 0), ("bea", 0), ("olga", access.operator_role))
   expect broken_rule(state => correct(edit state, 2, new_correction(2)), caller: caller, role: role)
     == "a correction is made only by the member of staff that it names"
+}
+
+test "a settled conflict stays settled" {
+  edited = Resends { ..conflict(), settled_by: each(none, some(2)) }
+  expect broken_by_bea(state => state.resends.put(settled_key(), edited))
+    == "a resend is never forgotten"
+}
+
+fn broken_by_settling(named: Reading?) -> Text? {
+  broken_by_bea(state => {
+    correct(edit state, 2, Correction { ..new_correction(2), settles: named })
+    state.resends.put(conflict_key(), Resends { ..conflict(), settled_by: 2 })
+  })
+}
+
+test "a conflict can't leave the list unless a correction names it" {
+  rule = "a conflict is settled only by a correction that names it"
+  expect broken_by_settling(Reading { at: now(), quantity: 6 }) is none
+  expect broken_by_settling(none) == rule
+  expect broken_by_settling(Reading { at: now(), quantity: 7 }) == rule
+  expect broken_by_settling(Reading { at: now() + 1us, quantity: 6 }) == rule
 }
