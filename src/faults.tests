@@ -59,10 +59,7 @@ test "whatever fails around a cutoff, each record is on one invoice" {
     }
 
     scenes.pass_cutoff("2027-04-03T00:00:00Z")
-    lines = closed[1..].map(line => copy line)
-      + invoice(operator(), "2027-03")[1..].map(line => copy line)
-    expect lines.sum(line => line.split(',').get(4)?.to_int() else panic("a line has no quantity"))
-      == 321
+    expect invoiced(closed) + invoiced(invoice(operator(), "2027-03")) == 321
   })
 }
 
@@ -139,4 +136,38 @@ test "whatever fails, staff see each refusal that a meter was told of" {
     expect told_malformed <= seen.int_at("refusals.0.malformed_batches") - 1 <= 2
     expect recorded(olga) == 0
   })
+}
+
+test "whatever fails around a cutoff, a correction is kept once, and a resend doesn't undo it" {
+  set_time_limit(5m)
+  with_server(() => {
+    meter = install(operator(), "m1")
+    _ = upload(meter, [february("a", 1), february("a", 2), january("b", 20)])
+    scenes.move_clock_to("2027-03-02T23:59:00Z")
+    olga = operator()
+    fixes = [scenes.settling(february("a", 2), 1, 2), scenes.fix("b", 1, 300)]
+    scenes.move_clock_to("2027-03-02T23:59:59.990Z")
+    replies = simulate(() => tasks.map_index(3, i => if i < 2 {
+      scenes.correct(olga, "m1", fixes)
+    } else {
+      upload(meter, [february("a", 1), february("a", 2)])
+    }))
+
+    // The request is saved whole or not at all.
+    saved = recorded(olga) == 302
+    expect saved or recorded(olga) == 21
+    expect replies[..2].count(reply => reply.end is :status(200)) <= if saved { 1 } else { 0 }
+    expect scenes.correct(olga, "m1", fixes).status() == if saved { 409 } else { 200 }
+    expect olga.get("/corrections").int_at("corrections.size") == 2
+    expect olga.get("/conflicts").int_at("conflicts.size") == 0
+
+    scenes.pass_cutoff("2027-03-04T00:00:00Z")
+    scenes.pass_cutoff("2027-04-03T00:00:00Z")
+    expect invoiced(invoice(operator(), "2027-02")) + invoiced(invoice(operator(), "2027-03"))
+      == 302
+  })
+}
+
+fn invoiced(lines: [Text]) -> Int {
+  lines[1..].sum(line => line.split(',').get(4)?.to_int() else panic("a line has no quantity"))
 }

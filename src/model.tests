@@ -11,10 +11,15 @@ type Month = Int where 1 <= it <= 4  // of 2027
 
 data Sent { meter: Meter, id: Id, month: Month, quantity: Amount }
 
+// `record` and `conflict` count around those that have come, so that most corrections can be made.
+data Fixed { record: u8, quantity: Amount, conflict: u8?, is_misnumbered: Bool }
+
 type Step =
   | send(Sent)
   | send_malformed(Sent)
   | resend_all
+  | resend_changed
+  | correct(Fixed)
   | rotate_key(Meter)
   | end_month
   | pass_cutoff
@@ -26,6 +31,8 @@ type Steps = List<Step> where it.size <= 12
 
 data Billed { sent: Sent, billed_in: Int }
 
+data Corrected { of: Sent, number: Int, quantity: Int, difference: Int, billed_in: Int }
+
 // It's the first of the month after `first_open` if `has_ended`, and otherwise the third of
 // `first_open` itself.
 type Model {
@@ -33,6 +40,8 @@ type Model {
   has_ended: Bool = true,
   records: Map<(Meter, Id), Billed> = Map(),
   resends: List<Sent> = [],
+  corrections: List<Corrected> = [],
+  settled: List<Sent> = [],
   too_early: List<Meter> = [],
   malformed: List<Meter> = [],
 }
@@ -52,12 +61,42 @@ fn Model.send(edit self, sent: Sent) -> Text {
   if sent.month < @first_open { "deferred" } else { "counted" }
 }
 
+fn Model.trail(self, record: Sent) -> List<Corrected> { @corrections.filter(it => it.of == record) }
+
+fn Model.standing(self, record: Sent) -> Int {
+  @trail(record).last()?.quantity else record.quantity
+}
+
+// Returns the error's code, or none if the correction is made.
+fn Model.correct(edit self, record: Sent, number: Int, quantity: Int, settles: Sent?) -> Text? {
+  if number != @trail(record).size + 1 { return "wrong_number" }
+  if settles is some(reading) {
+    if not @is_listed(reading) { return "no_such_conflict" }
+    @settled.push(reading)
+  }
+
+  difference = quantity - @standing(record)
+  billed_in = max(record.month, @first_open)
+  @corrections.push(Corrected { of: record, number, quantity, difference, billed_in })
+  none
+}
+
+fn Model.standing_sum(self, meter: Meter, counts: fn(Sent) -> Bool) -> Int {
+  own = @records.values().filter(it => it.sent.meter == meter and counts(it.sent))
+  own.sum(it => @standing(it.sent))
+}
+
+// Adds up the records and the differences that `counts` picks.
 fn Model.sum(self, meter: Meter, counts: fn(Billed) -> Bool) -> Int {
   Int(maps.sum(@records, it => if it.sent.meter == meter and counts(it) {
     it.sent.quantity
   } else {
     0
   }))
+    + @corrections.sum(it => {
+      billed = Billed { sent: it.of, billed_in: it.billed_in }
+      if it.of.meter == meter and counts(billed) { it.difference } else { 0 }
+    })
 }
 
 fn period(month: Int) -> Text {
@@ -66,8 +105,13 @@ fn period(month: Int) -> Text {
 
 fn Model.invoice_lines(self, month: Int) -> List<Text> {
   var lines = List<Text>()
+  late = @corrections.filter(it => {
+    it.billed_in == month and it.of.month < month and it.difference != 0
+  })
+
   for meter in Meter.all {
-    if not @records.any((_, it) => it.sent.meter == meter and it.billed_in == month) { continue }
+    has_records = @records.any((_, it) => it.sent.meter == meter and it.billed_in == month)
+    if not has_records and not late.any(it => it.of.meter == meter) { continue }
     usage = @sum(meter, it => it.billed_in == month and it.sent.month == month)
     lines.push("{period(month)},usage,ann,{meter.name},{usage},{period(month)},,")
   }
@@ -79,6 +123,11 @@ fn Model.invoice_lines(self, month: Int) -> List<Text> {
     lines.push("{period(month)},adjustment,ann,{meter.name},{quantity},{used}")
   }
 
+  for it in late {
+    used = "{period(it.of.month)},{it.of.id.name},{period(it.of.month)}-01T00:00:00.000Z"
+    lines.push("{period(month)},correction,ann,{it.of.meter.name},{it.difference},{used}")
+  }
+
   lines
 }
 
@@ -86,10 +135,13 @@ fn Model.is_conflict(self, resend: Sent) -> Bool {
   @records[(resend.meter, resend.id)].sent != resend
 }
 
+fn Model.is_listed(self, resend: Sent) -> Bool { @is_conflict(resend) and not @settled.has(resend) }
+
 fn Model.resend_lines(self, counts: fn(Sent) -> Bool) -> List<Text> {
   lines = @resends.filter(counts).map(it => {
     outcome = if @is_conflict(it) { "conflict" } else { "merged" }
-    "{it.meter.name} {it.id.name} {period(it.month)}-01T00:00:00.000Z {it.quantity} {outcome}"
+    at = "{period(it.month)}-01T00:00:00.000Z"
+    "{it.meter.name} {it.id.name} {at} {it.quantity} {outcome} {@settled.has(it)}"
   })
 
   lines.sorted()
@@ -98,10 +150,9 @@ fn Model.resend_lines(self, counts: fn(Sent) -> Bool) -> List<Text> {
 // The resends in one of a reply's lists, with a line for each time that one came.
 fn resend_lines(reply: Reply, list: Str) -> List<Text> {
   var lines = List<Text>()
-  for i in 0..reply.int_at("{list}.size") {
-    fields =
-      ["meter", "id", "at", "quantity", "outcome"].map(name => reply.text_at("{list}.{i}.{name}"))
-    lines.grow_by(reply.int_at("{list}.{i}.times"), fields[..].join(" "))
+  fields: [Str] = ["meter", "id", "at", "quantity", "outcome", "settled"]
+  for i, line in scenes.field_lines(reply, list, fields) {
+    lines.grow_by(reply.int_at("{list}.{i}.times"), copy line)
   }
 
   lines.sorted()
@@ -109,10 +160,33 @@ fn resend_lines(reply: Reply, list: Str) -> List<Text> {
 
 fn compare_resends(model: Model, staff: TestClient) {
   expect resend_lines(staff.get("/conflicts"), "conflicts")
-    == model.resend_lines(it => model.is_conflict(it))
+    == model.resend_lines(it => model.is_listed(it))
   for (meter, id), _ in model.records {
     expect resend_lines(staff.get("/meters/{meter.name}/records/{id.name}"), "resends")
       == model.resend_lines(it => it.meter == meter and it.id == id)
+  }
+}
+
+fn Corrected.line(self) -> Text {
+  "{@of.meter.name} {@of.id.name} {@number} {@quantity} {@difference} {period(@billed_in)}"
+}
+
+fn correction_lines(reply: Reply) -> List<Text> {
+  fields: [Str] = ["meter", "record", "number", "quantity", "difference", "billed_in"]
+  scenes.field_lines(reply, "corrections", fields)
+}
+
+fn compare_corrections(model: Model, staff: TestClient) {
+  expect correction_lines(staff.get("/corrections"))
+    == model.corrections.reversed().map(it => it.line())
+  for (meter, id), record in model.records {
+    (path, trail) = ("/meters/{meter.name}/records/{id.name}", model.trail(record.sent))
+    expect correction_lines(staff.get("{path}/corrections")) == trail.map(it => it.line())
+
+    told = staff.get(path)
+    expect told.int_at("record.quantity") == record.sent.quantity
+    expect told.int_at("record.standing_quantity") == model.standing(record.sent)
+    expect told.int_at("record.corrections") == trail.size
   }
 }
 
@@ -128,11 +202,11 @@ fn compare(model: Model, staff: TestClient) {
   for meter in Meter.all {
     statement = staff.get("/meters/{meter.name}")
     expect statement.int_at("balance.lifetime_billed")
-      == model.sum(meter, it => it.sent.month < open)
+      == model.standing_sum(meter, it => it.month < open)
     expect statement.int_at("balance.closed_total") == model.sum(meter, it => it.billed_in < open)
     expect statement.int_at("balance.pending_adjustments")
       == model.sum(meter, it => it.billed_in == open and it.sent.month < open)
-    expect statement.int_at("balance.unbilled") == model.sum(meter, it => it.sent.month >= open)
+    expect statement.int_at("balance.unbilled") == model.standing_sum(meter, it => it.month >= open)
   }
 
   expect scenes.refusal_lines(staff.get("/refusals")) == model.refusal_lines()
@@ -149,8 +223,47 @@ fn send(edit model: Model, meters: [TestClient], sent: Sent) {
   expect outcomes(upload(meters[Int(sent.meter)], [sent.usage()])) == [model.send(sent)]
 }
 
+fn correct(edit model: Model, staff: TestClient, fixed: Fixed) {
+  if model.records.is_empty() { return }
+  record = model.records.values()[fixed.record % model.records.size].sent
+  resends = model.resends.filter(it => it.meter == record.meter and it.id == record.id)
+  settles = if resends.is_empty() {
+    none
+  } else {
+    fixed.conflict.map(n => resends[n % resends.size])
+  }
+
+  number = model.trail(record).size + if fixed.is_misnumbered { 0 } else { 1 }
+  fix = match settles {
+    some(reading) => scenes.settling(reading.usage(), number, fixed.quantity)
+    none => scenes.fix(record.id.name, number, fixed.quantity)
+  }
+
+  reply = scenes.correct(staff, record.meter.name, [fix])
+  match model.correct(record, number, fixed.quantity, settles) {
+    some(code) => expect reply.status() == 409 and reply.text_at("error") == code
+    none => expect correction_lines(reply) == model.corrections.last_items(1).map(it => it.line())
+  }
+}
+
 test "the server agrees with a plain model" (steps: Steps) with scenarios {
   set_time_limit(5m)
+  run(steps)
+}
+
+// A short run seldom gets as far as a settled conflict by chance.
+test "the server agrees with the model once a conflict has been settled" (
+  first: Sent,
+  quantity: Amount,
+  steps: Steps,
+) with scenarios {
+  set_time_limit(5m)
+  settling = Fixed { record: 0, quantity, conflict: 0, is_misnumbered: false }
+  start: List<Step> = [:send(first), :resend_changed, :correct(settling), :rotate_key(first.meter)]
+  run(start + steps + [Step.resend_changed])
+}
+
+fn run(steps: List<Step>) {
   with_server(() => {
     var olga = operator(), model = Model {}
     var meters: List<TestClient> = [install(olga, "m1"), install(olga, "m2")]
@@ -167,6 +280,10 @@ test "the server agrees with a plain model" (steps: Steps) with scenarios {
         :resend_all => for record in model.records.values() {
           send(edit model, meters, record.sent)
         }
+        :resend_changed => for record in model.records.values() {
+          send(edit model, meters, Sent { ..record.sent, quantity: (record.sent.quantity + 1) % 3 })
+        }
+        :correct(fixed) => correct(edit model, olga, fixed)
         :rotate_key(meter) => meters[Int(meter)] = rotate(olga, meter.name)
         :end_month => if not model.has_ended {
           model.has_ended = true
@@ -205,5 +322,6 @@ test "the server agrees with a plain model" (steps: Steps) with scenarios {
     }
 
     compare_resends(model, olga)
+    compare_corrections(model, olga)
   })
 }

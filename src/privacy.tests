@@ -13,7 +13,8 @@ test "a meter can't tell what another meter has sent" {
     (mine, theirs) = (install(olga, "m1", "ann"), install(olga, neighbor, customer))
     _ = upload(mine, [february("a")])
     _ = worlds.secretly(owner: olga, outsiders: [mine, anonymous()], () => {
-      upload(theirs, [february("a", 6), february("b"), january("c"), march("d"), march("d", 7)])
+      _ = upload(theirs, [february("a", 6), february("b"), january("c"), march("d"), march("d", 7)])
+      scenes.correct(olga, neighbor, [scenes.settling(march("d", 7), 1, 7)])
     })
 
     // These share an id, a whole reading or nothing with the other meter's records.
