@@ -182,7 +182,13 @@ fn correction_page(
   })
 
   var last = after
-  for line in page.items {
+  for done, line in page.items {
+    invariant last == if done == 0 { after } else { some(page.items[done - 1].position()) }
+    invariant every j in 0..done {
+      follows(page.items[j].position(), after)
+        and every i in 0..j { page.items[i].position() < page.items[j].position() }
+    }
+
     if last is some(previous) and line.position() <= previous {
       fail Mismatch.repeated_or_out_of_order
     }

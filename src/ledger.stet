@@ -5,7 +5,7 @@ import ./calendar { BillableTime, Period, period_of }
 import ./names { MeterId, RecordId }
 import ./record { Quantity, Reading, Record, ResendKey, Resends, billing_period }
 import ./refusal
-import ./state { State, is_placed, keeps_refusals, keeps_resends }
+import ./state { State, is_placed, keeps_refusals, keeps_resends, only_moved_open_totals }
 
 pub data Sender { meter: MeterId, key_id: Text }
 
@@ -41,6 +41,12 @@ pub fn receive(
   }
 
   claim leaves_others_alone(old state, state, sender.meter)
+
+  // No upload undoes a correction.
+  claim identical(state.corrections, (old state).corrections)
+  claim every key: (MeterId, RecordId) {
+    if (old state).records.row(key) is some(record) { state.records.row(key) == record }
+  }
 
   // Which periods are open comes from the calendar and the clock alone.
   claim state.calendar.first_open
@@ -84,8 +90,9 @@ pub fn receive(
     invariant times_too_early(state, sender.meter)
       == times_too_early(start, sender.meter) + outcomes.count(told => told is :too_early)
 
-    // `State.rules` needs these three of the whole batch.
+    // `State.rules` needs these four of the whole batch.
     invariant if start.marks_conflicts() { state.marks_conflicts() }
+    invariant if start.has_whole_trail() { state.has_whole_trail() }
     invariant only_gained_records(start, state)
     invariant if start.adds_up() { state.adds_up() }
 
@@ -111,6 +118,7 @@ fn receive_one(edit state: State, sender: Sender, sent: SentRecord, now: Moment)
   claim only_gained_records(old state, state)
   claim if (old state).adds_up() { state.adds_up() }
   claim if (old state).marks_conflicts() { state.marks_conflicts() }
+  claim if (old state).has_whole_trail() { state.has_whole_trail() }
   claim every key: (MeterId, RecordId, ResendKey) {
     times_resent(state, key)
       == times_resent(old state, key)
@@ -279,6 +287,7 @@ spec fn is_resend_under(
 spec fn only_gained_records(before: State, after: State) -> Bool {
   first_open = before.calendar.first_open
   identical(after.calendar, before.calendar)
+    and identical(after.corrections, before.corrections)
     and after.records.has_same_origin(before.records)
     and after.meters.has_same_origin(before.meters)
     and after.resends.has_same_origin(before.resends)
@@ -295,12 +304,5 @@ spec fn only_gained_records(before: State, after: State) -> Bool {
         (was, now) => identical(was, now)
       }
     }
-    and every id: MeterId {
-      match (before.meters.row(id), after.meters.row(id)) {
-        (some(was), some(now)) => now.customer == was.customer and every period: Period {
-          period >= first_open or now.totals.get(period) == was.totals.get(period)
-        }
-        (was, now) => was is none and now is none
-      }
-    }
+    and only_moved_open_totals(before, after)
 }

@@ -35,6 +35,16 @@ pub fn Meter.add(edit self, record: Record) {
 }
 
 pub fn Meter.correct(edit self, correction: Correction) {
+  claim every first_open: Period {
+    @billed(first_open)
+      == (old self).billed(first_open)
+        + if correction.is_late() or correction.period < first_open {
+          correction.difference
+        } else {
+          0
+        }
+  }
+
   if correction.difference == 0 { return }
 
   var total = @totals.get(correction.billed_in) else Total {}
