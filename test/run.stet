@@ -1,6 +1,6 @@
 // Takes the built server through a billing period at the largest sizes that it allows: full batches
 // of the longest records, until the meter's allowance runs out. It begins with a year of
-// periods in doubt.
+// periods in doubt, and ends with full requests of corrections on both sides of a cutoff.
 import exec
 import json { Json }
 import settings
@@ -18,8 +18,16 @@ data Statement is Json { balance: Balance }
 data Periods is Json { clock_in_doubt: Bool }
 data Refusal is Json { too_early_records: Int, malformed_batches: Int }
 data Refusals is Json { refusals: List<Refusal> }
+data Reading is Json { at: Moment, quantity: Int }
+data Correction is Json { record: Text, number: Int, quantity: Int, settles: Reading? = none }
+data Submission is Json { reason: Text, corrections: List<Correction> }
+data Made is Json { difference: Int }
+data Corrections is Json { corrections: List<Made> }
+data Conflict is Json { id: Text }
+data Conflicts is Json { conflicts: List<Conflict> }
 
 const batches = 100
+const voided_batches = 20
 const batch_size = 1_000
 const quantity = 1_000_000_000
 
@@ -75,6 +83,20 @@ fn status_of(meter: web.Client, upload: Upload) -> Int? {
   )
 }
 
+// Voids each record, with the longest reason. If they're `conflicts`, it settles them too.
+fn void(staff: web.Client, meter: Str, upload: Upload, are_conflicts: Bool) {
+  corrections = upload.records.map(it => Correction {
+    record: it.id,
+    number: 1,
+    quantity: 0,
+    settles: if are_conflicts { Reading { at: it.at, quantity: it.quantity } } else { none },
+  })
+
+  body = json.encode(Submission { reason: "😀".repeat(200), corrections })
+  made = staff.post_json<Corrections>("/meters/{meter}/corrections", body).corrections
+  check(made.count(it => it.difference == -quantity) == batch_size, "each record is voided")
+}
+
 fn main() {
   url = settings.url("URL") else panic("URL isn't set")
   month_start = time.date(Clock.now()).year_month().first_day().start_of_day()
@@ -106,6 +128,15 @@ fn main() {
   too_many = Upload { records: batch(0, last_month).records + batch(1, last_month).records }
   check(status_of(rotated, too_many) == 400, "a batch that's too long is malformed")
 
+  // Another meter's late records are all voided, so they add lines and nothing to the sum.
+  _ = olga.post("/meters", :json(`{"id":"m2","customer":"bo"}`))
+  faulty = client(url, olga.post_json<Issued>("/meters/m2/key", `{}`).key)
+  for number in 0..voided_batches {
+    send(faulty, batch(number, long_ago), "deferred")
+    send(faulty, batch(number, last_month), "conflict")
+    void(olga, "m2", batch(number, last_month), are_conflicts: true)
+  }
+
   // The records are really on the disk, and last month closes as the server starts.
   _ = exec.stop(server, :kill, 0s)
   server = start(0)
@@ -123,7 +154,10 @@ fn main() {
     .lines()
     .map(it => copy it)
   total = batches * batch_size * quantity
-  check(lines.size == 2 + batches / 2 * batch_size, "the invoice has a line for each adjustment")
+  check(
+    lines.size == 3 + (batches / 2 + 2 * voided_batches) * batch_size,
+    "the invoice has a line for each adjustment and correction",
+  )
   check(
     lines[1..].sum(it => it.split(',').get(4)?.to_int() else panic("a line has no quantity"))
       == total,
@@ -138,5 +172,13 @@ fn main() {
   }
 
   check(olga.get_json<Statement>("/meters/m1").balance == expected, "the statement adds up")
+  check(olga.get_json<Conflicts>("/conflicts").conflicts.is_empty(), "the conflicts stay settled")
+
+  void(olga, "m1", batch(0, last_month), are_conflicts: false)
+  check(
+    olga.get_json<Statement>("/meters/m1").balance
+      == Balance { lifetime_billed: total, closed_total: total, pending_adjustments: 0 },
+    "late corrections leave the closed total alone",
+  )
   check(exec.stop(server, :term, 10s) is :exited(0), "the server stops cleanly")
 }
