@@ -1,6 +1,6 @@
 # Late usage deduplication
 
-An HTTP service that takes usage records from meters and counts each one once, however often it's resent and whichever of the meter's keys it comes under. At each billing period's cutoff it freezes that period's totals. A record that comes later becomes an adjustment in the earliest open period. NOTES.md has the rules, and the choices made where SPEC.md is silent.
+An HTTP service that takes usage records from meters and counts each one once, however often it's resent and whichever of the meter's keys it comes under. At each billing period's cutoff it freezes that period's totals. A record that comes later becomes an adjustment in the earliest open period. Staff can correct a record, and each correction is kept. NOTES.md has the rules, and the choices made where SPEC.md is silent.
 
 ## Running it
 
@@ -31,9 +31,12 @@ In another shell, register a meter, send a record, rotate the key and send the r
     api $olga /meters/m1/records/r1  # why
     api $olga /meters/m1             # 1200 in pending adjustments
 
+    fix='{"reason":"spike","corrections":[{"record":"r1","number":1,"quantity":120}]}'
+    api $olga /meters/m1/corrections --json $fix  # a difference of -1080
+
 ## When the clock is in doubt
 
-Closing is final, and the service can't know the true time. So the clock is *in doubt* while it's at or past the cutoffs of both of the two earliest open periods, whether it jumped, the server was down that long, or `CUTOFF_HOURS` was lowered. Until that ends, no period closes by itself, and an upload gets 503 `clock_in_doubt`, saves nothing and uses no allowance. All that staff can do still works, `GET /periods` has `"clock_in_doubt": true`, and the log says what to do.
+Closing is final, and the service can't know the true time. So the clock is *in doubt* while it's at or past the cutoffs of both of the two earliest open periods, whether it jumped, the server was down that long, or `CUTOFF_HOURS` was lowered. Until that ends, no period closes by itself, and an upload gets 503 `clock_in_doubt`, saves nothing and uses no allowance. So does a correction. All else that staff can do still works, `GET /periods` has `"clock_in_doubt": true`, and the log says what to do.
 
 - If the clock is wrong, correct it, and all goes on without a restart. If `CUTOFF_HOURS` is, restart with the right value.
 - If both are right, an operator sends `POST /periods/close` with `{"through": "2027-04"}`, naming the latest period whose cutoff has passed. That closes every period through it, for good. Any other period gets 409 `wrong_period`, and asking when there's no doubt gets 409 `not_in_doubt`.
@@ -54,17 +57,20 @@ Callers send `Authorization: Bearer` with a login's token or a meter's key. An o
 | | `POST /staff`, `GET /staff`, `DELETE /staff/:id` | Adds billing staff with `{name, password}`, lists staff, or removes someone |
 | | `POST /periods/close` | Takes `{through}` while the clock is in doubt, and returns what `GET /periods` then does |
 | Billing staff | `GET /periods` | Each period's cutoff, or when it closed, and `clock_in_doubt` |
-| | `GET /periods/2027-02/invoice.csv` | A closed period's invoice lines: a `usage` line for each meter, and then an `adjustment` line for each late record |
+| | `GET /periods/2027-02/invoice.csv` | A closed period's invoice lines: a `usage` line for each meter, then an `adjustment` line for each late record, and then a `correction` line for each late correction that made a difference |
 | | `GET /meters` | The meters, with their customers and their keys' ids |
 | | `GET /meters/:meter` | Its total in each period, and its lifetime billed usage |
 | | `GET /meters/:meter/records` | Its records |
 | | `GET /meters/:meter/records/:id` | Why a record was counted or deferred, and why each resend was merged |
-| | `GET /conflicts` | Ids that came again with other contents, newest first |
+| | `POST /meters/:meter/corrections` | Takes `{reason, corrections: [{record, number, quantity, settles}]}`, and returns the `corrections` in order |
+| | `GET /meters/:meter/records/:id/corrections` | A record's corrections, by number |
+| | `GET /corrections` | Everyone's corrections, newest first |
+| | `GET /conflicts` | Ids that came again with other contents and haven't been settled, newest first |
 | | `GET /refusals` | Each meter that has had an upload refused, in order of id |
 | All staff | `POST /login`, `POST /logout`, `POST /password` | The last takes `{password, new_password}` |
 | Anyone | `GET /healthz` | |
 
-Meters, records, resends, conflicts and refusals come in pages. Pass a page's `next` as `?from=`, and `limit` for up to 1,000 at a time.
+Meters, records, resends, corrections, conflicts and refusals come in pages. Pass a page's `next` as `?from=`, and `limit` for up to 1,000 at a time.
 
 A record's `id` is the meter's own, and has to be the same in every resend. `at` is when the usage took place, in the years 0 to 9999 in UTC. `quantity` is how much was used, and not a running total, as a whole number up to 1,000,000,000. Ids of records, meters and customers have up to 64 letters, digits or `- _ . :`, and start with a letter or digit.
 
@@ -78,21 +84,34 @@ A record's `id` is the meter's own, and has to be the same in every resend. `at`
 
 An entry in `GET /refusals` has `meter`, `customer`, `too_early_records`, `malformed_batches`, `last_at` and `last_reason`. A malformed batch is an upload that got 400 under a working key, and replies of 401, 413, 429 and 503 aren't counted. The counts are of every sending, repeats too. `last_at` is the server's time of the latest refusal, and `last_reason` has at most 200 characters.
 
+## Correcting a record
+
+A correction's `quantity`, from 0 to 1,000,000,000, becomes the record's *standing quantity*, so 0 voids it. The record keeps its first `quantity` and its time, and shows its `standing_quantity` and its count of `corrections`. Uploads are still compared with what was first sent.
+
+A request has a `reason` of 1 to 200 characters that isn't blank, and 1 to 1,000 corrections, which are taken in order and saved whole or not at all. `number` is 1 for a record's first correction, 2 for its second, and so on. Any other gets 409 `wrong_number`, so a retry or a race can't apply twice. A 409, or the 404 for an unknown record, names it in `record`. No refused request counts among the meter's refusals.
+
+Only the *difference* from the last standing quantity is billed. If the record's own period is open, it goes into that period's usage. Otherwise the correction is late, and counts among the adjustments of the earliest open period, which may then be negative. Its invoice line has the signed difference, and the record's period, id and time. Those lines are in order of meter, time, record id and number. A difference of 0 changes no total and adds no line.
+
+To settle one of the record's listed conflicts, add `"settles": {"at": …, "quantity": …}`. Accept it by correcting the record to its quantity, or dismiss it by giving the standing one. That reading then leaves `GET /conflicts` for good, whichever key sends it, and has `"settled": true` among the record's resends. Naming any other reading gets 409 `no_such_conflict`.
+
+A correction is shown with `meter`, `record`, `number`, `quantity`, `difference`, `billed_in`, `reason`, `by`, `made_at` and any `settles`.
+
 ## What's proved
 
 These take it as given that the libraries work as they say.
 
 For every route and job:
 
-- A stored record is never changed or removed, and a meter has one record for each id.
-- A record's own period is the month that its time is in. It's billed there if that's open, and otherwise in the earliest open one.
+- A stored record is never removed, nothing in it changes but its standing quantity and its count of corrections, and a meter has one record for each id.
+- A stored correction is never changed or removed. A record's corrections are numbered from 1 with no gap, each one's difference is from the quantity before it, and the record stands at the last one's quantity, or else at its first.
+- A record's own period is the month that its time is in. It's billed there if that's open, and otherwise in the earliest open one. So is each of its corrections.
 - No period closes before its cutoff, which is `CUTOFF_HOURS` after midnight UTC at its month's end. Only a restart can change that setting.
 - After the first start, a period closes without an operator only if it's the only one that's due. So none closes by itself while the clock is in doubt.
 - A closed period never opens again, and nothing that's on its invoice changes.
-- A period is never removed from the list of periods, and every closed period in which a record is billed is on it.
-- A meter's usage and adjustments in each period are the sums of the stored records that belong there.
-- A meter's lifetime billed usage equals its closed totals plus its pending adjustments. It also equals the sum of all its records whose own periods have closed.
-- A stored resend is never removed or counted down. It's marked as a conflict just when its time or quantity differs from the record's.
+- A period is never removed from the list of periods, and every closed period in which a record or a correction is billed is on it.
+- A meter's usage and adjustments in each period are the sums of the stored records and differences that belong there.
+- A meter's lifetime billed usage equals its closed totals plus its pending adjustments. It also equals the sum of the standing quantities of all its records whose own periods have closed.
+- A stored resend is never removed or counted down. It's marked as a conflict just when its time or quantity differs from the record's as first sent. Once it's marked as settled, it stays so.
 - A meter's entry in the refusals is never removed or counted down.
 
 For the calendar:
@@ -105,9 +124,16 @@ For an upload, once its meter is known and its batch has been accepted:
 
 - Unless the store can't save it, it's refused just if the clock is in doubt, and then changes nothing.
 - Otherwise each record gets the outcome in the table above, and that agrees with what's stored. An id that comes again adds nothing to any total, whichever key sent it.
+- No correction, and no stored record's standing quantity, is changed.
 - Each `merged` or `conflict` outcome adds one to the stored count of that resend.
 - Each `too_early` outcome adds one to the meter's `too_early_records`, and nothing to any total.
 - Other meters' records, totals and refusals aren't changed, and they make no difference to the reply. This says nothing of how long the reply takes.
+
+For a request of corrections that's saved, once its meter and its author are known:
+
+- Each correction is new, and is stored under its record and number, with its quantity, what it settles, the reason, the author and the time.
+- No other meter's totals change, and no record that it doesn't name. A difference of 0 changes no total.
+- A correction is made only if its record exists and its number is the next. One that settles nothing is rejected for no other reason.
 
 Counting a malformed batch adds one to its meter's `malformed_batches`, and changes nothing outside that meter's entry in the refusals.
 
@@ -115,25 +141,28 @@ For a closed period's invoice whose pages are read to the end, whatever is saved
 
 - Each meter that has a total in the period has exactly one usage line, with its customer and its usage, and no other meter has one.
 - Each adjustment line is one of the period's stored adjustments, none comes twice, and none with a quantity above 0 is missing. That holds because **every download checks** the lines that it reads from the disk's index, and stops if they're wrong. It isn't proved that the check always passes.
+- By the same check, the correction lines are just the period's stored late corrections whose difference isn't 0, each once and in order.
 
 ## What's only tested or checked at run time
 
 Tested:
 
-- That the upload and confirmation routes pass what was sent to the proved code, and that an open period's invoice is refused.
-- That a download finishes, has the adjustments of 0 too, and sends the lines that it read as CSV. The proof has its own copy of the route's loop over the pages. Tests use pages of one to three rows while records arrive, 3,003 meters of which 2,001 in a row have no line, and 50,000 adjustments.
-- What's in the replies, the explanations and the list of conflicts, which is also read from an index on disk. Generated histories compare outcomes, balances, invoices, resends, conflicts and refusals with a plain model.
+- That the upload, correction and confirmation routes pass what was sent to the proved code, that a rejected request of corrections saves nothing, and that an open period's invoice is refused.
+- That a download finishes, has the adjustments of 0 too, and sends the lines that it read as CSV. The proof has its own copy of the route's loop over the pages. Tests use pages of one to three rows while records and corrections arrive, 3,003 meters of which 2,001 in a row have no line, 70,000 adjustments and 20,000 corrections.
+- What's in the replies, the explanations and the lists of conflicts and corrections, which are also read from indexes on disk. Generated histories compare outcomes, balances, invoices, resends, corrections, conflicts and refusals with a plain model.
+- That only a listed conflict can be settled, and that it then leaves the list under every key, including a later one.
 - Who may use each route, which meter a key stands for, and that an old key stops working.
 - That the rest of the server tells a meter nothing about another's records either. A scene is run with and without them, and all that the meter is sent has to match.
 - That the allowance runs out, refills, and is each meter's own, whichever key it uses and among 120,000 meters.
 - That a period closes by itself at its cutoff, and that `CUTOFF_HOURS` is read into the calendar at each start, with a missing or blank one as no value. Generated starts, jumps of the clock and confirmations are compared with a plain model.
-- That while the clock is in doubt any batch gets 503 and uses no allowance, staff can work, and the log says what to do.
+- That while the clock is in doubt any batch gets 503 and uses no allowance, a correction gets 503, staff can do their other work, and the log says what to do.
 - That each batch which gets 400 is counted as malformed and no other is, and an entry's time and reason.
-- That an acknowledged record or refusal survives a crash, a power loss or a bad disk, and that uploads which race or are cut off count once.
+- That an acknowledged record, correction or refusal survives a crash, a power loss or a bad disk, that uploads which race or are cut off count once, and that corrections which race apply once.
 
 Each change is checked as it's saved. It's refused if it would:
 
-- Add a record under any caller but the key that the record names, or move a meter's totals by more or less than its new records.
-- Alter a record or a closed total, misplace a record, forget a resend or a refusal, close a period early, close two without an operator, or lose a period's row. These are also proved, above.
+- Add a record under any caller but the key that the record names, or move a meter's totals by more or less than its records' standing quantities.
+- Add a correction under any caller but the member of staff that it names, or mark a conflict as settled by a correction that doesn't name it.
+- Alter a record as it was sent, a correction or a closed total, move a standing quantity without a correction, misplace a record or a correction, forget a resend or a refusal, close a period early, close two without an operator, or lose a period's row. These are also proved, above.
 
 The compiler checks that no route or job calls the function that sets the cutoff time, and that only `POST /periods/close` calls the one that confirms the clock.
