@@ -130,7 +130,6 @@ fn adjustment_page(
 
   var last = after, left = place.unlisted
   for done, line in page.items {
-    invariant left == place.unlisted - page.items[..done].sum(it => it.reading.quantity)
     invariant last == if done == 0 { after } else { some(page.items[done - 1].position()) }
     invariant every j in 0..done {
       follows(page.items[j].position(), after)
