@@ -41,6 +41,7 @@
 - A `number` of 0 or less is a wrong number (409). A `settles` whose quantity no record could have is malformed (400).
 - An `idempotency-key` header is ignored on corrections, as on uploads, so a retry of one that was saved gets 409 `wrong_number`.
 - A correction that settles a conflict may give any quantity. Accepting a conflict that has another time leaves the record's time and period as they were.
+- Settling takes work for each key that sent the conflict. A request with too much of that, such as 1,000 conflicts that were each sent under 30 keys, gets 422 `over_cpu` and saves nothing. Send it in parts.
 - Newest first, for corrections, is the reverse of the order in which they were saved, even within one request or if the clock was set back.
 - A meter may send 100,000 records at once, and 100,000 more each day, counting resends. Past that it gets 429. A restart resets the allowance, and a new key doesn't. Each meter has its own.
 - A meter has at most one key. Rotating or withdrawing it stops the old one at once. Issuing fails if it has one, and rotating fails if it has none, so if the reply with a new key is lost, rotate.
