@@ -2,22 +2,24 @@
 
 ## Open questions about the spec
 
-- **Can a meter move to another customer?** The spec doesn't say, so it can't.
+None.
 
 ## Rules that must always hold
 
-1. A record that my meter sends more than once counts exactly once, even if its key was rotated in between.
+1. A record that my meter sends more than once counts exactly once, even if its key was rotated or its customer changed in between.
 2. A record that the service acknowledged is never lost, however late it came, and always stays as my meter sent it.
-3. A closed period's total and its invoice never change, whatever is corrected.
+3. A closed period's total and its invoice never change, whatever is corrected and whoever has the meter now.
 4. My meter's lifetime billed usage equals its closed period totals plus its pending adjustments. Those add up to the standing quantities of my records whose own periods have closed, however often they're resent or corrected.
 5. An adjustment or a late correction always lands in the earliest period that is still open.
-6. Only my meter's current key or a correction by staff can change my bill, only an operator can issue a key, and only staff can read my usage. Another meter can learn nothing of it.
+6. Only my meter's current key or a correction by staff can change what it's billed for, only an operator can issue a key, and only staff can read my usage. Another meter can learn nothing of it.
 7. A period never closes before its cutoff, and once it has closed its invoice is always there, with my meter's usage and each of its adjustments and late corrections exactly once.
 8. Every resend is kept for staff to see, and a conflict is listed until a correction settles it, so none goes unheard of.
 9. A cutoff moves only when the owner gives a new value for it.
 10. After the first start, two periods never close at once unless an operator confirms it.
 11. A refused record or batch changes no bill, and staff can always see that it happened.
 12. Every correction is kept for good, with who made it and why. It applies once, and no resend undoes it.
+13. Only an operator can change whose meter it is. A change that got 200 is never lost, and changes no quantity.
+14. Whatever is still to be billed for a meter goes to the customer that it has now, whenever the usage took place.
 
 ## Other rules that a user would notice
 
@@ -43,6 +45,9 @@
 - A correction that settles a conflict may give any quantity. Accepting a conflict that has another time leaves the record's time and period as they were.
 - Settling takes work for each key that sent the conflict. A request with too much of that, such as 1,000 conflicts that were each sent under 30 keys, gets 422 `over_cpu` and saves nothing. Send it in parts.
 - Newest first, for corrections, is the reverse of the order in which they were saved, even within one request or if the clock was set back.
+- A period's invoice names the customer that each meter had at the cutoff. A change of customer from that instant on, by the server's clock when it's saved, is too late for it, even if nobody has downloaded it.
+- A change of customer is refused for the first of these that applies: the clock is in doubt (503), it's malformed (400), or its meter is unknown (404). The 503 comes even if it names the customer that the meter already has.
+- A change of customer that repeats an `idempotency-key` gets the first reply and changes nothing, as a registration does. Without one, the change that's saved last stands, even if it's a slow retry.
 - A meter may send 100,000 records at once, and 100,000 more each day, counting resends. Past that it gets 429. A restart resets the allowance, and a new key doesn't. Each meter has its own.
 - A meter has at most one key. Rotating or withdrawing it stops the old one at once. Issuing fails if it has one, and rotating fails if it has none, so if the reply with a new key is lost, rotate.
 - An operator who logged in over ten minutes ago has to send `{"password": …}` to issue or rotate a key.
