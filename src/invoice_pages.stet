@@ -91,7 +91,7 @@ fn usage_page(state: State, period: Period, after: MeterId?, place: Place, size:
     }
 
     total = meter.totals.get(period) else continue
-    usage.push(UsageLine { meter: id, customer: meter.customer, total })
+    usage.push(UsageLine { meter: id, customer: meter.customer_in(period), total })
   }
 
   section: Section = if rows.size < size {
@@ -124,7 +124,8 @@ fn adjustment_page(
   rows = state.records.all_by(it => it.adjustments).under(period)
   page = rows.page<AdjustmentLine>(cursor, size, ((meter, id), record) => {
     if record.billed_in != period or not record.is_adjustment() { fail Mismatch.stray_record }
-    customer = state.meters.read(meter, it => copy it.customer) else fail Mismatch.stray_record
+    customer =
+      state.meters.read(meter, it => it.customer_in(period)) else fail Mismatch.stray_record
     AdjustmentLine { meter, customer, id, reading: record.reading, used_in: record.period }
   })
 
@@ -168,7 +169,8 @@ fn correction_page(
   rows = state.corrections.all_by(it => it.lines).under(period)
   page = rows.page<CorrectionLine>(cursor, size, ((meter, id, number), correction) => {
     if correction.billed_in != period or not correction.has_line() { fail Mismatch.stray_record }
-    customer = state.meters.read(meter, it => copy it.customer) else fail Mismatch.stray_record
+    customer =
+      state.meters.read(meter, it => it.customer_in(period)) else fail Mismatch.stray_record
     CorrectionLine {
       meter,
       customer,
@@ -282,10 +284,11 @@ pub spec fn is_read(id: MeterId, place: Place?) -> Bool {
   if place?.section is some(:usage(after)) { not follows(id, after) } else { true }
 }
 
-// Each line has its meter's customer and total, and no meter has two.
+// Each line has its meter's customer and total in that period, and no meter has two.
 pub spec fn are_true_usage(lines: [UsageLine], state: State, period: Period) -> Bool {
   (every line in lines {
-    state.total(line.meter, period) == line.total and state.customer(line.meter) == line.customer
+    state.total(line.meter, period) == line.total
+      and state.customer_in(line.meter, period) == line.customer
   })
     and every j in 0..lines.size {
       every i in 0..j { lines[i].meter < lines[j].meter }
@@ -300,7 +303,7 @@ pub spec fn are_true_adjustments(lines: [AdjustmentLine], state: State, period: 
       and record.period < period
       and line.reading == record.reading
       and line.used_in == record.period
-      and state.customer(line.meter) == line.customer
+      and state.customer_in(line.meter, period) == line.customer
   })
     and every j in 0..lines.size {
       every i in 0..j { lines[i].position() < lines[j].position() }
@@ -317,7 +320,7 @@ pub spec fn are_true_corrections(lines: [CorrectionLine], state: State, period: 
       and line.difference == correction.difference
       and line.used_at == correction.used_at
       and line.used_in == correction.period
-      and state.customer(line.meter) == line.customer
+      and state.customer_in(line.meter, period) == line.customer
   })
     and every j in 0..lines.size {
       every i in 0..j { lines[i].position() < lines[j].position() }

@@ -115,6 +115,9 @@ test "pages of any size have each line once, whatever comes in between them" (
     if later.get(pages) is some(sent) {
       correct(edit changing, sent, "2027-03-04T00:00:00Z")
       send(edit changing, sent, "2027-03-04T00:00:00Z")
+      expect changing.meters.update(meters[sent.meter], meter => {
+        meter.move_to("next-{pages}", month("2027-03"))
+      })
     }
 
     if pages < 3 {

@@ -1,4 +1,4 @@
-// A meter, with what its records and their corrections add up to in each period.
+// A meter, with whose it is, and what its records and their corrections add up to in each period.
 import json { Json }
 import maps
 import ./calendar { Period }
@@ -10,8 +10,34 @@ import ./record { Record }
 // Late ones can cancel out, so they're also counted, which lets a download tell if any is missing.
 pub data Total { usage: Int = 0, adjustments: Int = 0, correction_lines: Int = 0 }
 
-// `totals` has the periods in which a record or a difference is billed.
-pub data Meter { customer: CustomerId, totals: Map<Period, Total> = Map() }
+// A customer who lost the meter while `until` was the earliest open period.
+pub data FormerCustomer { customer: CustomerId, until: Period }
+
+pub data Meter {
+  customer: CustomerId,
+  // for the periods in which a record or a difference is billed
+  totals: Map<Period, Total> = Map(),
+
+  // Closed invoices go on naming these. The oldest comes first.
+  former_customers: List<FormerCustomer> = [],
+}
+
+// Whom the period's invoice names.
+pub fn Meter.customer_in(self, period: Period) -> CustomerId {
+  @former_customers.first_where(it => period < it.until)?.customer else @customer
+}
+
+// Gives the open periods to this customer, and leaves the closed ones with theirs.
+pub fn Meter.move_to(edit self, customer: CustomerId, first_open: Period) {
+  if customer == @customer { return }
+
+  // A customer who came since the last cutoff is on no invoice, and needn't be kept.
+  if @former_customers.all(it => it.until < first_open) {
+    @former_customers.push(FormerCustomer { customer: @customer, until: first_open })
+  }
+
+  @customer = customer
+}
 
 pub fn Meter.add(edit self, record: Record) {
   claim every first_open: Period {

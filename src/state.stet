@@ -65,13 +65,25 @@ pub State is saved_state.Stored {
     kept_periods_stay = tx.keeps_rule("each period keeps a true row in the list", periods_stay)
     proved require kept_periods_stay
 
-    meters_stay = meters.all_changes(before.meters, (_, was, now) => {
-      was is none or now?.customer == was?.customer
+    meters_stay = meters.all_changes(before.meters, (_, was, now) => was is none or now is not none)
+    kept_meters_stay = tx.keeps_rule("a meter is never removed", meters_stay)
+    proved require kept_meters_stay
+
+    by_operator = meters.all_changes(before.meters, (_, was, now) => {
+      not is_moved(was, now) or tx.role >= access.operator_role
     })
 
-    kept_meters_stay =
-      tx.keeps_rule("a meter is never removed, or moved to another customer", meters_stay)
-    proved require kept_meters_stay
+    kept_by_operator = tx.keeps_rule("only an operator changes a meter's customer", by_operator)
+    proved require kept_by_operator
+
+    // A period whose cutoff has passed has to close first, so that it keeps its customer.
+    moves_open_periods = meters.all_changes(before.meters, (_, was, now) => {
+      not is_moved(was, now) or (is_up_to_date and moves_just_open_periods(was, now, first_open))
+    })
+
+    kept_moves_open_periods =
+      tx.keeps_rule("a new customer gets the open periods, and no closed one", moves_open_periods)
+    proved require kept_moves_open_periods
 
     records_stay = records.all_changes(before.records, (_, was, now) => {
       was is none or now?.as_sent() == was?.as_sent()
@@ -228,6 +240,20 @@ pub fn keeps_refusals(was: Refusals?, now: Refusals?) -> Bool {
     and later.malformed_batches >= earlier.malformed_batches
 }
 
+fn is_moved(was: Meter?, now: Meter?) -> Bool {
+  earlier = was else return false
+  later = now else return false
+  later.customer != earlier.customer or later.former_customers != earlier.former_customers
+}
+
+fn moves_just_open_periods(was: Meter?, now: Meter?, first_open: Period) -> Bool {
+  earlier = was else return true
+  later = now else return false
+  later.former_customers.all(it => it.until <= first_open) and earlier.totals.all((period, _) => {
+    period >= first_open or later.customer_in(period) == earlier.customer_in(period)
+  })
+}
+
 // Whether `other` has each total that `one` has for a closed period.
 fn keeps_closed_totals(one: Meter?, other: Meter?, first_open: Period) -> Bool {
   meter = one else return true
@@ -240,9 +266,11 @@ fn keeps_closed_totals(one: Meter?, other: Meter?, first_open: Period) -> Bool {
 pub spec fn only_moved_open_totals(before: State, after: State) -> Bool {
   every id: MeterId {
     match (before.meters.row(id), after.meters.row(id)) {
-      (some(was), some(now)) => now.customer == was.customer and every period: Period {
-        period >= before.calendar.first_open or now.totals.get(period) == was.totals.get(period)
-      }
+      (some(was), some(now)) => now.customer == was.customer
+        and now.former_customers == was.former_customers
+        and every period: Period {
+          period >= before.calendar.first_open or now.totals.get(period) == was.totals.get(period)
+        }
       (was, now) => was is none and now is none
     }
   }
@@ -437,13 +465,16 @@ pub spec fn State.total(self, id: MeterId, period: Period) -> Total? {
   @meters.row(id)?.totals.get(period)
 }
 
-pub spec fn State.customer(self, id: MeterId) -> CustomerId? { @meters.row(id)?.customer }
+pub spec fn State.customer_in(self, id: MeterId, period: Period) -> CustomerId? {
+  @meters.row(id)?.customer_in(period)
+}
 
 // Whether nothing that's in a period's invoice has changed since `earlier`.
 pub spec fn State.bills_the_same_as(self, earlier: State, period: Period) -> Bool {
   (every id: MeterId {
     @total(id, period) == earlier.total(id, period)
-      and (earlier.customer(id) is none or @customer(id) == earlier.customer(id))
+      and (earlier.customer_in(id, period) is none
+        or @customer_in(id, period) == earlier.customer_in(id, period))
   })
     and every key: (MeterId, RecordId) {
       match (earlier.records.row(key), @records.row(key)) {

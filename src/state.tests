@@ -1,6 +1,7 @@
 // These tests break each rule in `State.rules` on purpose. The routes never do, so nothing else
 // would notice if a rule were weakened or removed.
 import ./correction { Author }
+import ./meter { FormerCustomer }
 import ./record { Reading, Standing }
 import ./samples { at, month }
 
@@ -132,11 +133,40 @@ test "a period's row says when it really closed" {
     == "each period keeps a true row in the list"
 }
 
-test "a meter stays with its customer" {
-  rule = "a meter is never removed, or moved to another customer"
+test "a meter can be added, and can't be removed" {
   expect broken_rule(state => state.meters.insert("m2", Meter { customer: "bo" })) is none
-  expect broken_rule(state => state.meters.put("m1", Meter { customer: "bo" })) == rule
-  expect broken_rule(state => state.meters.remove("m1")) == rule
+  expect broken_rule(state => state.meters.remove("m1"), role: each(0, access.operator_role))
+    == "a meter is never removed"
+}
+
+fn broken_by_editing_m1(
+  make_edit: fn(edit Meter),
+  when: Moment = now(),
+  role: Int = access.operator_role,
+) -> Text? {
+  broken_rule(state => _ = state.meters.update("m1", make_edit), when, role: role)
+}
+
+test "no meter, job or billing staff can change a meter's customer" {
+  rule = "only an operator changes a meter's customer"
+  (march, role) = (month("2027-03"), each(0, access.billing_role))
+  expect broken_by_editing_m1(it => it.move_to("bo", march)) is none
+  expect broken_by_editing_m1(it => it.move_to("bo", march), role: role) == rule
+
+  former = FormerCustomer { customer: "bo", until: march }
+  expect broken_by_editing_m1(it => it.former_customers.push(former), role: role) == rule
+}
+
+test "not even an operator can move a closed period, or hold back an open one" {
+  rule = "a new customer gets the open periods, and no closed one"
+  expect broken_by_editing_m1(it => it.customer = "bo") == rule
+  expect broken_by_editing_m1(it => it.move_to("bo", month(each("2027-02", "2027-04")))) == rule
+
+  former = FormerCustomer { customer: "bo", until: month("2027-03") }
+  expect broken_by_editing_m1(it => it.former_customers.push(former)) == rule
+
+  cutoff = at("2027-04-03T00:00:00Z")
+  expect broken_by_editing_m1(it => it.move_to("bo", month("2027-03")), cutoff) == rule
 }
 
 test "a record stays as it came" {
