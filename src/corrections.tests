@@ -3,7 +3,7 @@ import tasks
 import server/scenarios { Reply, TestClient, kill }
 import ./scenes {
   Fix, Usage, correct, fix, install, invoice, log_in, move_clock_to, operator, outcomes,
-  pass_cutoff, settling, upload,
+  pass_cutoff, r1, settling, upload, with_m1_and_bea,
 }
 
 with scenarios
@@ -11,19 +11,6 @@ with scenarios
 const february_cutoff = "2027-03-03T00:00:00Z"
 const march_cutoff = "2027-04-03T00:00:00Z"
 const r1_trail = "/meters/m1/records/r1/corrections"
-
-// Begins at midnight on 2027-03-01, and gives the scene ann's meter m1, and bea of the billing
-// staff.
-fn with_m1_and_bea(scene: fn(TestClient, TestClient)) {
-  scenes.with_new_data(() => {
-    scenes.start_with("")
-    olga = operator()
-    _ = scenes.hire(olga, "bea")
-    scene(install(olga, "m1"), log_in("bea"))
-  })
-}
-
-fn r1(quantity: Int) -> Usage { Usage { id: "r1", at: "2027-02-27T08:00:00Z", quantity } }
 
 // A line for each correction in a reply, with these fields.
 fn listed(reply: Reply, fields: [Str] = ["difference", "billed_in"]) -> List<Text> {

@@ -15,6 +15,7 @@ import ./billing
 import ./calendar
 import ./console
 import ./corrections
+import ./customers
 import ./explanations
 import ./invoice_proof
 import ./invoices
@@ -33,6 +34,7 @@ fn add_routes(edit router: http.Router<Text>) {
 
   staff.add_routes(edit router)
   console.add_routes(edit router)
+  customers.add_routes(edit router)
   uploads.add_routes(edit router)
   corrections.add_routes(edit router)
   periods.add_routes(edit router)

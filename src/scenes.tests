@@ -59,6 +59,21 @@ pub fn install(by: TestClient, meter: Str, customer: Str = "ann") -> TestClient 
   with_key(meter, by.post("/meters/{meter}/key", ""))
 }
 
+// Begins at midnight on 2027-03-01, and gives the scene ann's meter m1, and bea of the billing
+// staff.
+pub fn with_m1_and_bea(scene: fn(TestClient, TestClient)) {
+  with_new_data(() => {
+    start_with("")
+    olga = operator()
+    _ = hire(olga, "bea")
+    scene(install(olga, "m1"), log_in("bea"))
+  })
+}
+
+pub fn change_customer(by: TestClient, meter: Str, customer: Str) -> Reply {
+  by.post("/meters/{meter}/customer", json.object().put("customer", customer).finish())
+}
+
 pub fn rotate(by: TestClient, meter: Str) -> TestClient {
   with_key(meter, by.post("/meters/{meter}/key/rotate", `{"password":"olga password"}`))
 }
@@ -77,6 +92,8 @@ pub fn january(id: Str, quantity: Int = 5) -> Usage {
 pub fn march(id: Str, quantity: Int = 5) -> Usage {
   Usage { id, at: "2027-03-01T00:00:00Z", quantity }
 }
+
+pub fn r1(quantity: Int) -> Usage { Usage { id: "r1", at: "2027-02-27T08:00:00Z", quantity } }
 
 pub fn batch(records: [Usage]) -> Text { "\{\"records\":{json.encode(records)}}" }
 

@@ -173,6 +173,8 @@ test "each meter has its own allowance, which refills" {
 
     rotated = rotate(olga, "m1")
     expect spend(rotated, 100) == 429
+    expect scenes.change_customer(olga, "m1", "bob").status() == 200
+    expect spend(rotated, 100) == 429
 
     // A hundredth of a day earns one full batch, even if three come together.
     wait(864s)
