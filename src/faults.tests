@@ -168,6 +168,63 @@ test "whatever fails around a cutoff, a correction is kept once, and a resend do
   })
 }
 
+test "whatever fails, a change of customer that got 200 is kept, and a record counts once" {
+  set_time_limit(5m)
+  with_server(() => {
+    olga = operator()
+    meter = install(olga, "m1")
+    records = [february("a", 1), january("b", 20)]
+    _ = upload(meter, records[..1])
+    customers: [Str] = ["bob", "cy"]
+    replies = simulate(() => tasks.map_index(3, i => if i < 2 {
+      scenes.change_customer(olga, "m1", customers[i])
+    } else {
+      upload(meter, records)
+    }))
+
+    // The changes may be saved in either order, and one may be saved though its reply is lost.
+    owner = olga.get("/meters/m1").text_at("customer")
+    if replies[..2].any(reply => reply.end is :status(200)) { expect customers.has(owner) }
+
+    _ = upload(meter, records)
+    scenes.pass_cutoff("2027-03-03T00:00:00Z")
+    expect invoice(operator(), "2027-02")[1..] == [
+      "2027-02,usage,{owner},m1,1,2027-02,,",
+      "2027-02,adjustment,{owner},m1,20,2027-01,b,2027-01-20T00:00:00.000Z",
+    ]
+  })
+}
+
+test "whatever fails, a change of customer at the cutoff never alters an invoice that's been read" {
+  set_time_limit(5m)
+  with_server(() => {
+    _ = upload(install(operator(), "m1"), [february("a", 1), scenes.march("b", 20)])
+    scenes.move_clock_to("2027-03-02T23:59:00Z")
+    olga = operator()
+    scenes.move_clock_to("2027-03-02T23:59:59.990Z")
+    replies = simulate(() => tasks.map_index(3, i => {
+      wait(10ms * i)
+      match i {
+        0 => scenes.change_customer(olga, "m1", "bob")
+        1 => olga.get("/periods/2027-02/invoice.csv")
+        else => scenes.change_customer(olga, "m1", "cy")
+      }
+    }))
+
+    // The change to cy was sent after the cutoff.
+    wait(3s)
+    closed = invoice(olga, "2027-02")
+    expect closed[1..] == ["2027-02,usage,ann,m1,1,2027-02,,"]
+      or closed[1..] == ["2027-02,usage,bob,m1,1,2027-02,,"]
+    if replies[1].end is :status(200) { expect replies[1].body.contains(closed[1]) }
+
+    expect scenes.change_customer(olga, "m1", "cy").status() == 200
+    scenes.pass_cutoff("2027-04-03T00:00:00Z")
+    expect invoice(operator(), "2027-02") == closed
+    expect invoice(operator(), "2027-03")[1..] == ["2027-03,usage,cy,m1,20,2027-03,,"]
+  })
+}
+
 fn invoiced(lines: [Text]) -> Int {
   lines[1..].sum(line => line.split(',').get(4)?.to_int() else panic("a line has no quantity"))
 }

@@ -5,6 +5,7 @@ import server/scenarios { Reply, TestClient, kill, move_clock, power_loss, start
 import ./scenes { Usage, install, invoice, operator, outcomes, rotate, upload, with_server }
 
 type Meter = m1 | m2
+type Customer = ann | bob | cy
 type Id = a | b | c
 type Amount = Int where 0 <= it <= 2
 type Month = Int where 1 <= it <= 4  // of 2027
@@ -21,6 +22,7 @@ type Step =
   | resend_changed
   | correct(Fixed)
   | rotate_key(Meter)
+  | change_customer(Meter, Customer)
   | end_month
   | pass_cutoff
   | lose_power
@@ -44,6 +46,21 @@ type Model {
   settled: List<Sent> = [],
   too_early: List<Meter> = [],
   malformed: List<Meter> = [],
+  customers: List<Customer> = [:ann, :ann],  // of each meter
+  customers_at_close: Map<Int, List<Customer>> = Map(),
+}
+
+fn Model.close_month(edit self) {
+  @customers_at_close[@first_open] = @customers
+  @first_open += 1
+  @has_ended = false
+}
+
+fn Model.customer(self, meter: Meter) -> Str { @customers[Int(meter)].name }
+
+// The cells of an invoice line that say whose it is.
+fn Model.payer(self, month: Int, meter: Meter) -> Text {
+  "{@customers_at_close[month][Int(meter)].name},{meter.name}"
 }
 
 fn Model.send(edit self, sent: Sent) -> Text {
@@ -113,19 +130,19 @@ fn Model.invoice_lines(self, month: Int) -> List<Text> {
     has_records = @records.any((_, it) => it.sent.meter == meter and it.billed_in == month)
     if not has_records and not late.any(it => it.of.meter == meter) { continue }
     usage = @sum(meter, it => it.billed_in == month and it.sent.month == month)
-    lines.push("{period(month)},usage,ann,{meter.name},{usage},{period(month)},,")
+    lines.push("{period(month)},usage,{@payer(month, meter)},{usage},{period(month)},,")
   }
 
   for _, record in @records {
     Sent { meter, id, month: used_in, quantity } = record.sent
     if record.billed_in != month or used_in == month { continue }
     used = "{period(used_in)},{id.name},{period(used_in)}-01T00:00:00.000Z"
-    lines.push("{period(month)},adjustment,ann,{meter.name},{quantity},{used}")
+    lines.push("{period(month)},adjustment,{@payer(month, meter)},{quantity},{used}")
   }
 
   for it in late {
     used = "{period(it.of.month)},{it.of.id.name},{period(it.of.month)}-01T00:00:00.000Z"
-    lines.push("{period(month)},correction,ann,{it.of.meter.name},{it.difference},{used}")
+    lines.push("{period(month)},correction,{@payer(month, it.of.meter)},{it.difference},{used}")
   }
 
   lines
@@ -193,7 +210,8 @@ fn compare_corrections(model: Model, staff: TestClient) {
 fn Model.refusal_lines(self) -> List<Text> {
   refused = Meter.all.filter(meter => @too_early.has(meter) or @malformed.has(meter))
   refused.map(meter => {
-    "{meter.name} ann {@too_early.count(it => it == meter)} {@malformed.count(it => it == meter)}"
+    counts = "{@too_early.count(it => it == meter)} {@malformed.count(it => it == meter)}"
+    "{meter.name} {@customer(meter)} {counts}"
   })
 }
 
@@ -201,6 +219,7 @@ fn compare(model: Model, staff: TestClient) {
   open = model.first_open
   for meter in Meter.all {
     statement = staff.get("/meters/{meter.name}")
+    expect statement.text_at("customer") == model.customer(meter)
     expect statement.int_at("balance.lifetime_billed")
       == model.standing_sum(meter, it => it.month < open)
     expect statement.int_at("balance.closed_total") == model.sum(meter, it => it.billed_in < open)
@@ -263,6 +282,18 @@ test "the server agrees with the model once a conflict has been settled" (
   run(start + steps + [Step.resend_changed])
 }
 
+// Nor does it often move a meter that has lines on a closed invoice.
+test "the server agrees with the model once an invoiced meter has moved" (
+  first: Sent,
+  quantity: Amount,
+  steps: Steps,
+) with scenarios {
+  set_time_limit(5m)
+  correcting = Fixed { record: 0, quantity, conflict: none, is_misnumbered: false }
+  start: List<Step> = [:send(first), :correct(correcting), :pass_cutoff]
+  run(start + [Step.change_customer(first.meter, :bob)] + steps + [Step.resend_all])
+}
+
 fn run(steps: List<Step>) {
   with_server(() => {
     var olga = operator(), model = Model {}
@@ -285,14 +316,17 @@ fn run(steps: List<Step>) {
         }
         :correct(fixed) => correct(edit model, olga, fixed)
         :rotate_key(meter) => meters[Int(meter)] = rotate(olga, meter.name)
+        :change_customer(meter, customer) => {
+          model.customers[Int(meter)] = customer
+          expect scenes.change_customer(olga, meter.name, customer.name).status() == 200
+        }
         :end_month => if not model.has_ended {
           model.has_ended = true
           scenes.move_clock_to("{period(model.first_open + 1)}-01T00:00:00Z")
           olga = operator()
         }
         :pass_cutoff => {
-          model.first_open += 1
-          model.has_ended = false
+          model.close_month()
           scenes.pass_cutoff("{period(model.first_open)}-03T00:00:00Z")
           olga = operator()
         }
@@ -309,8 +343,7 @@ fn run(steps: List<Step>) {
         }
         :long_outage => {
           kill()
-          model.first_open += 2
-          model.has_ended = false
+          for _ in 0..2 { model.close_month() }
           scenes.move_clock_to("{period(model.first_open)}-03T00:00:00Z")
           start([])
           olga = operator()

@@ -1,6 +1,7 @@
 // Takes the built server through a billing period at the largest sizes that it allows: full batches
 // of the longest records, until the meter's allowance runs out. It begins with a year of
-// periods in doubt, and ends with full requests of corrections on both sides of a cutoff.
+// periods in doubt, and has full requests of corrections and changes of customer on both sides of a
+// cutoff.
 import exec
 import json { Json }
 import settings
@@ -97,6 +98,11 @@ fn void(staff: web.Client, meter: Str, upload: Upload, are_conflicts: Bool) {
   check(made.count(it => it.difference == -quantity) == batch_size, "each record is voided")
 }
 
+fn change_customer(operator: web.Client, meter: Str, customer: Str) {
+  body = json.object().put("customer", customer).finish()
+  _ = operator.post("/meters/{meter}/customer", :json(body))
+}
+
 fn main() {
   url = settings.url("URL") else panic("URL isn't set")
   month_start = time.date(Clock.now()).year_month().first_day().start_of_day()
@@ -137,9 +143,13 @@ fn main() {
     void(olga, "m2", batch(number, last_month), are_conflicts: true)
   }
 
+  heir = "h".repeat(64)
+  change_customer(olga, "m1", heir)
+
   // The records are really on the disk, and last month closes as the server starts.
   _ = exec.stop(server, :kill, 0s)
   server = start(0)
+  for id in ["m1", "m2"] { change_customer(olga, id, "cy") }
   send(rotated, batch(0, last_month), "merged")
   send(rotated, batch(batches, last_month), "deferred")
   send(rotated, batch(batches + 1, Clock.now() + 72h), "too_early")
@@ -162,6 +172,10 @@ fn main() {
     lines[1..].sum(it => it.split(',').get(4)?.to_int() else panic("a line has no quantity"))
       == total,
     "the invoice adds up",
+  )
+  check(
+    lines[1..].all(it => it.contains(",{heir},m1,") or it.contains(",bo,m2,")),
+    "each line names the customer at the cutoff",
   )
 
   pending = batch_size * quantity
