@@ -4,6 +4,7 @@ import json { Json }
 import server/http { Request, Response }
 import server/verbs { Verbs }
 import ./access { Operator }
+import ./calendar { Period }
 import ./names { CustomerId, MeterId }
 import ./periods { refuse_in_doubt }
 import ./state { State, database }
@@ -29,6 +30,36 @@ fn change(operator: Operator, request: Request, meter: Str, body: http.Later<Cha
 }
 
 fn move_meter(edit state: State, id: MeterId, customer: CustomerId, now: Moment) {
+  claim succeeds
+    == (not (old state).calendar.is_in_doubt(now) and (old state).meters.row(id) is not none)
+  claim if fails { identical(state, old state) }
+  claim if succeeds { state.meters.row(id)?.customer == customer }
+
+  // No quantity changes, nor any record by which a resend is known, nor any other meter.
+  claim identical(state, State { ..old state, calendar: state.calendar, meters: state.meters })
+  claim state.meters.differs_only_at((old state).meters, id)
+  claim identical(state.meters.row(id)?.totals, (old state).meters.row(id)?.totals)
+
+  // A period whose cutoff has passed keeps its customer, whether or not it had been closed.
+  claim every period: Period {
+    if period < max((old state).calendar.first_open, (old state).calendar.open_by_clock(now)) {
+      state.customer_in(id, period) == (old state).customer_in(id, period)
+    }
+  }
+
+  claim if succeeds and (old state).has_no_former_in_open() {
+    every period: Period {
+      if period >= max((old state).calendar.first_open, (old state).calendar.open_by_clock(now)) {
+        state.customer_in(id, period) == customer
+      }
+    }
+  }
+
+  // A retry changes nothing.
+  claim if (old state).meters.row(id)?.customer == customer {
+    identical(state.meters.row(id), (old state).meters.row(id))
+  }
+
   // The clock may have jumped while the change waited for its turn.
   refuse_in_doubt(state.calendar, now)
   var meter = error.found(state.meters.get(id))

@@ -27,8 +27,20 @@ pub fn Meter.customer_in(self, period: Period) -> CustomerId {
   @former_customers.first_where(it => period < it.until)?.customer else @customer
 }
 
+// Whether the former customers had all lost the meter by this period.
+pub fn Meter.has_no_former_in(self, period: Period) -> Bool {
+  @former_customers.all(it => it.until <= period)
+}
+
 // Gives the open periods to this customer, and leaves the closed ones with theirs.
 pub fn Meter.move_to(edit self, customer: CustomerId, first_open: Period) {
+  claim @customer == customer and identical(@totals, old @totals)
+  claim if customer == old @customer { identical(self, old self) }
+  claim if (old self).has_no_former_in(first_open) { @has_no_former_in(first_open) }
+  claim every period: Period {
+    if period < first_open { @customer_in(period) == (old self).customer_in(period) }
+  }
+
   if customer == @customer { return }
 
   // A customer who came since the last cutoff is on no invoice, and needn't be kept.

@@ -81,9 +81,7 @@ pub State is saved_state.Stored {
       not is_moved(was, now) or (is_up_to_date and moves_just_open_periods(was, now, first_open))
     })
 
-    kept_moves_open_periods =
-      tx.keeps_rule("a new customer gets the open periods, and no closed one", moves_open_periods)
-    proved require kept_moves_open_periods
+    tx.guard_rule("a new customer gets the open periods, and no closed one", moves_open_periods)
 
     records_stay = records.all_changes(before.records, (_, was, now) => {
       was is none or now?.as_sent() == was?.as_sent()
@@ -183,6 +181,10 @@ pub State is saved_state.Stored {
       proved require if before.lists_billed_periods() { after.lists_billed_periods() }
       proved require if before.marks_conflicts() { after.marks_conflicts() }
       proved require if before.has_whole_trail() { after.has_whole_trail() }
+      proved require if before.has_no_former_in_open() {
+        after.has_no_former_in_open() and moves_open_periods
+      }
+
       proved require every period: Period {
         if before.calendar.is_closed(period) { after.bills_the_same_as(before, period) }
       }
@@ -249,7 +251,7 @@ fn is_moved(was: Meter?, now: Meter?) -> Bool {
 fn moves_just_open_periods(was: Meter?, now: Meter?, first_open: Period) -> Bool {
   earlier = was else return true
   later = now else return false
-  later.former_customers.all(it => it.until <= first_open) and earlier.totals.all((period, _) => {
+  later.has_no_former_in(first_open) and earlier.totals.all((period, _) => {
     period >= first_open or later.customer_in(period) == earlier.customer_in(period)
   })
 }
@@ -460,6 +462,21 @@ spec fn State.quantity_after(self, meter: MeterId, id: RecordId, corrections: In
 }
 
 pub proof fn new_state_has_whole_trail() { claim State {}.has_whole_trail() }
+
+pub spec fn State.has_no_former_in_open(self) -> Bool {
+  every id: MeterId {
+    if @meters.row(id) is some(meter) { meter.has_no_former_in(@calendar.first_open) }
+  }
+}
+
+pub proof fn new_state_has_no_former_in_open() { claim State {}.has_no_former_in_open() }
+
+// Nobody is billed for an open period of a meter that's no longer theirs.
+pub proof fn open_periods_go_to_current_customer(state: State, id: MeterId, period: Period) {
+  require state.has_no_former_in_open(), not state.calendar.is_closed(period)
+
+  claim state.customer_in(id, period) == state.meters.row(id)?.customer
+}
 
 pub spec fn State.total(self, id: MeterId, period: Period) -> Total? {
   @meters.row(id)?.totals.get(period)
