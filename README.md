@@ -1,6 +1,6 @@
 # Late usage deduplication
 
-An HTTP service that takes usage records from meters and counts each one once, however often it's resent and whichever of the meter's keys it comes under. At each billing period's cutoff it freezes that period's totals. A record that comes later becomes an adjustment in the earliest open period. Staff can correct a record, and each correction is kept. NOTES.md has the rules, and the choices made where SPEC.md is silent.
+An HTTP service that takes usage records from meters and counts each one once, however often it's resent and whichever of the meter's keys it comes under. At each billing period's cutoff it freezes that period's totals. A record that comes later becomes an adjustment in the earliest open period. Staff can correct a record, and each correction is kept. An operator can move a meter to another customer. NOTES.md has the rules, and the choices made where SPEC.md is silent.
 
 ## Running it
 
@@ -36,7 +36,7 @@ In another shell, register a meter, send a record, rotate the key and send the r
 
 ## When the clock is in doubt
 
-Closing is final, and the service can't know the true time. So the clock is *in doubt* while it's at or past the cutoffs of both of the two earliest open periods, whether it jumped, the server was down that long, or `CUTOFF_HOURS` was lowered. Until that ends, no period closes by itself, and an upload gets 503 `clock_in_doubt`, saves nothing and uses no allowance. So does a correction. All else that staff can do still works, `GET /periods` has `"clock_in_doubt": true`, and the log says what to do.
+Closing is final, and the service can't know the true time. So the clock is *in doubt* while it's at or past the cutoffs of both of the two earliest open periods, whether it jumped, the server was down that long, or `CUTOFF_HOURS` was lowered. Until that ends, no period closes by itself, and an upload gets 503 `clock_in_doubt`, saves nothing and uses no allowance. So does a correction, or a change of customer. All else that staff can do still works, `GET /periods` has `"clock_in_doubt": true`, and the log says what to do.
 
 - If the clock is wrong, correct it, and all goes on without a restart. If `CUTOFF_HOURS` is, restart with the right value.
 - If both are right, an operator sends `POST /periods/close` with `{"through": "2027-04"}`, naming the latest period whose cutoff has passed. That closes every period through it, for good. Any other period gets 409 `wrong_period`, and asking when there's no doubt gets 409 `not_in_doubt`.
@@ -51,6 +51,7 @@ Callers send `Authorization: Bearer` with a login's token or a meter's key. An o
 |-|-|-|
 | A meter | `POST /usage` | Takes `{"records": [{id, at, quantity}]}`, and returns each record's outcome |
 | An operator | `POST /meters` | Registers `{id, customer}` |
+| | `POST /meters/:meter/customer` | Takes `{customer}`, and returns the meter's `id` and `customer` |
 | | `POST /meters/:meter/key` | Issues the meter's key, which is shown only in this reply |
 | | `POST /meters/:meter/key/rotate` | Replaces the key |
 | | `DELETE /meters/:meter/key` | Withdraws the key |
@@ -96,6 +97,14 @@ To settle one of the record's listed conflicts, add `"settles": {"at": …, "qua
 
 A correction is shown with `meter`, `record`, `number`, `quantity`, `difference`, `billed_in`, `reason`, `by`, `made_at` and any `settles`.
 
+## Changing a meter's customer
+
+`POST /meters/:meter/customer` gives the new customer whatever is still to be billed for the meter: its usage, adjustments and corrections, whenever the usage took place. Nothing is split by date, so **this isn't a way to share a month between two tenants.**
+
+A closed period's invoice never changes, and goes on naming the customer that the meter had at its cutoff. A late record or correction for that period is still to be billed, so it goes to the new customer, even if it's a credit for usage that the old one paid for.
+
+The meter keeps its id, key, allowance, records, resends, corrections and totals, and needn't have a key. It can be changed any number of times. Naming the customer that it already has gets 200 and changes nothing, so a retry is safe.
+
 ## What's proved
 
 These take it as given that the libraries work as they say.
@@ -107,7 +116,9 @@ For every route and job:
 - A record's own period is the month that its time is in. It's billed there if that's open, and otherwise in the earliest open one. So is each of its corrections.
 - No period closes before its cutoff, which is `CUTOFF_HOURS` after midnight UTC at its month's end. Only a restart can change that setting.
 - After the first start, a period closes without an operator only if it's the only one that's due. So none closes by itself while the clock is in doubt.
-- A closed period never opens again, and nothing that's on its invoice changes.
+- A closed period never opens again, and nothing that's on its invoice changes, including its customers.
+- Every open period of a meter goes to the customer that it has now.
+- Only an operator changes a meter's customer. For the one route that does, that holds because the caller's role is checked on every call.
 - A period is never removed from the list of periods, and every closed period in which a record or a correction is billed is on it.
 - A meter's usage and adjustments in each period are the sums of the stored records and differences that belong there.
 - A meter's lifetime billed usage equals its closed totals plus its pending adjustments. It also equals the sum of the standing quantities of all its records whose own periods have closed.
@@ -135,11 +146,17 @@ For a request of corrections that's saved, once its meter and its author are kno
 - No other meter's totals change, and no record that it doesn't name. A difference of 0 changes no total.
 - A correction is made only if its record exists and its number is the next. One that settles nothing is rejected for no other reason.
 
+For a change of customer, once its request has been read:
+
+- Unless the store can't save it, it's refused just if the clock is in doubt or the meter is unknown, and then changes nothing.
+- Otherwise the meter is the new customer's, and so is each of its open periods whose cutoff is still to come. A period whose cutoff has passed keeps its customer, even if it hadn't been closed yet.
+- No total, record, resend, correction or refusal changes, and no other meter. Naming the customer that it already has leaves the meter as it was.
+
 Counting a malformed batch adds one to its meter's `malformed_batches`, and changes nothing outside that meter's entry in the refusals.
 
 For a closed period's invoice whose pages are read to the end, whatever is saved between them:
 
-- Each meter that has a total in the period has exactly one usage line, with its customer and its usage, and no other meter has one.
+- Each meter that has a total in the period has exactly one usage line, with its customer and its usage in that period, and no other meter has one.
 - Each adjustment line is one of the period's stored adjustments, none comes twice, and none with a quantity above 0 is missing. That holds because **every download checks** the lines that it reads from the disk's index, and stops if they're wrong. It isn't proved that the check always passes.
 - By the same check, the correction lines are just the period's stored late corrections whose difference isn't 0, each once and in order.
 
@@ -147,22 +164,22 @@ For a closed period's invoice whose pages are read to the end, whatever is saved
 
 Tested:
 
-- That the upload, correction and confirmation routes pass what was sent to the proved code, that a rejected request of corrections saves nothing, and that an open period's invoice is refused.
+- That the routes for uploads, corrections, changes of customer and confirmations pass what was sent to the proved code, that a rejected request of corrections saves nothing, and that an open period's invoice is refused.
 - That a download finishes, has the adjustments of 0 too, and sends the lines that it read as CSV. The proof has its own copy of the route's loop over the pages. Tests use pages of one to three rows while records and corrections arrive, 3,003 meters of which 2,001 in a row have no line, 70,000 adjustments and 20,000 corrections.
-- What's in the replies, the explanations and the lists of conflicts and corrections, which are also read from indexes on disk. Generated histories compare outcomes, balances, invoices, resends, corrections, conflicts and refusals with a plain model.
+- What's in the replies, the explanations and the lists of conflicts and corrections, which are also read from indexes on disk. Generated histories compare outcomes, customers, balances, invoices, resends, corrections, conflicts and refusals with a plain model.
 - That only a listed conflict can be settled, and that it then leaves the list under every key, including a later one.
-- Who may use each route, which meter a key stands for, and that an old key stops working.
+- Who may use each route, which meter a key stands for, that an old key stops working, and that a change of customer leaves the meter's key and allowance alone.
 - That the rest of the server tells a meter nothing about another's records either. A scene is run with and without them, and all that the meter is sent has to match.
 - That the allowance runs out, refills, and is each meter's own, whichever key it uses and among 120,000 meters.
 - That a period closes by itself at its cutoff, and that `CUTOFF_HOURS` is read into the calendar at each start, with a missing or blank one as no value. Generated starts, jumps of the clock and confirmations are compared with a plain model.
-- That while the clock is in doubt any batch gets 503 and uses no allowance, a correction gets 503, staff can do their other work, and the log says what to do.
+- That while the clock is in doubt any batch gets 503 and uses no allowance, a correction or a change of customer gets 503, staff can do their other work, and the log says what to do.
 - That each batch which gets 400 is counted as malformed and no other is, and an entry's time and reason.
-- That an acknowledged record, correction or refusal survives a crash, a power loss or a bad disk, that uploads which race or are cut off count once, and that corrections which race apply once.
+- That an acknowledged record, correction, change of customer or refusal survives a crash, a power loss or a bad disk, that uploads which race or are cut off count once, and that corrections which race apply once.
 
 Each change is checked as it's saved. It's refused if it would:
 
 - Add a record under any caller but the key that the record names, or move a meter's totals by more or less than its records' standing quantities.
 - Add a correction under any caller but the member of staff that it names, or mark a conflict as settled by a correction that doesn't name it.
-- Alter a record as it was sent, a correction or a closed total, move a standing quantity without a correction, misplace a record or a correction, forget a resend or a refusal, close a period early, close two without an operator, or lose a period's row. These are also proved, above.
+- Alter a record as it was sent, a correction or a closed total, move a standing quantity without a correction, misplace a record or a correction, forget a resend or a refusal, change a customer without an operator or for a closed period, close a period early, close two without an operator, or lose a period's row. These are also proved, above.
 
 The compiler checks that no route or job calls the function that sets the cutoff time, and that only `POST /periods/close` calls the one that confirms the clock.
