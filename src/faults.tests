@@ -202,6 +202,7 @@ test "whatever fails, a change of customer at the cutoff never alters an invoice
     scenes.move_clock_to("2027-03-02T23:59:00Z")
     olga = operator()
     scenes.move_clock_to("2027-03-02T23:59:59.990Z")
+    (began_at, began) = (Clock.now(), Clock.monotonic())
     replies = simulate(() => tasks.map_index(3, i => {
       wait(10ms * i)
       match i {
@@ -211,11 +212,12 @@ test "whatever fails, a change of customer at the cutoff never alters an invoice
       }
     }))
 
-    // The change to cy was sent after the cutoff.
+    // The change to cy was sent after the cutoff, unless a fault set the clock back.
+    was_set_back = Clock.now() - began_at < Clock.monotonic() - began - 1ms
+    in_time: List<Text> = if was_set_back { ["ann", "bob", "cy"] } else { ["ann", "bob"] }
     wait(3s)
     closed = invoice(olga, "2027-02")
-    expect closed[1..] == ["2027-02,usage,ann,m1,1,2027-02,,"]
-      or closed[1..] == ["2027-02,usage,bob,m1,1,2027-02,,"]
+    expect in_time.any(customer => closed[1..] == ["2027-02,usage,{customer},m1,1,2027-02,,"])
     if replies[1].end is :status(200) { expect replies[1].body.contains(closed[1]) }
 
     expect scenes.change_customer(olga, "m1", "cy").status() == 200
