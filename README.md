@@ -107,48 +107,53 @@ The meter keeps its id, key, allowance, records, resends, corrections and totals
 
 ## What's proved
 
-These take it as given that the libraries work as they say.
+These take it as given that the libraries work as they say. They share four limits:
+
+- Every time is by the server's clock, so [a wrong clock](#when-the-clock-is-in-doubt) can still close a period early.
+- They're about what the service decides and stores. Reading a request, knowing who sent it, writing the reply or the CSV, and surviving a crash are only tested.
+- It isn't proved that a change gets saved. The store can refuse any, as when the disk is full, the key has just been withdrawn, or it's too much work. Nothing changes then.
+- Two rules need an operator: changing a customer, and closing several periods at once. In the two routes that do those, the caller's role is checked on every call. It's proved that nothing else does them without an operator.
 
 For every route and job:
 
 - A stored record is never removed, nothing in it changes but its standing quantity and its count of corrections, and a meter has one record for each id.
-- A stored correction is never changed or removed. A record's corrections are numbered from 1 with no gap, each one's difference is from the quantity before it, and the record stands at the last one's quantity, or else at its first.
-- A record's own period is the month that its time is in. It's billed there if that's open, and otherwise in the earliest open one. So is each of its corrections.
+- A stored correction is never changed or removed. A record's corrections are numbered from 1 with no gap, and each one's difference is from the quantity before it. The record's standing quantity is its last correction's, or the one first sent if it has none.
+- A record's own period is the month that its time is in. A record or a correction is billed there if that's open when it's saved, and otherwise in the earliest open period.
 - No period closes before its cutoff, which is `CUTOFF_HOURS` after midnight UTC at its month's end. Only a restart can change that setting.
 - After the first start, a period closes without an operator only if it's the only one that's due. So none closes by itself while the clock is in doubt.
 - A closed period never opens again, and nothing that's on its invoice changes, including its customers.
 - Every open period of a meter goes to the customer that it has now.
-- Only an operator changes a meter's customer. For the one route that does, that holds because the caller's role is checked on every call.
+- Only an operator changes a meter's customer.
 - A period is never removed from the list of periods, and every closed period in which a record or a correction is billed is on it.
 - A meter's usage and adjustments in each period are the sums of the stored records and differences that belong there.
 - A meter's lifetime billed usage equals its closed totals plus its pending adjustments. It also equals the sum of the standing quantities of all its records whose own periods have closed.
-- A stored resend is never removed or counted down. It's marked as a conflict just when its time or quantity differs from the record's as first sent. Once it's marked as settled, it stays so.
-- A meter's entry in the refusals is never removed or counted down.
+- A stored resend is never removed, and its count never falls. It's marked as a conflict exactly when its time or quantity differs from the record's as first sent. Once it's marked as settled, it stays so.
+- A meter's entry in the refusals is never removed, and its counts never fall.
 
 For the calendar:
 
-- The clock is in doubt just while it's at or past the cutoffs of both of the two earliest open periods.
-- A confirmation succeeds just if the clock is in doubt and it names the latest period that's due. It then closes every period through that one, and otherwise changes nothing.
-- Setting the cutoff time with no value keeps the saved one.
+- The clock is in doubt exactly when it's at or past the cutoffs of both of the two earliest open periods.
+- An operator's request to close periods succeeds exactly when the clock is in doubt and it names the latest period that's due. It then closes every period through that one. Otherwise it changes nothing.
+- If `CUTOFF_HOURS` has no value, the saved one is kept.
 
-For an upload, once its meter is known and its batch has been accepted:
+For an upload, once it's known to be well formed and within its meter's allowance:
 
-- Unless the store can't save it, it's refused just if the clock is in doubt, and then changes nothing.
-- Otherwise each record gets the outcome in the table above, and that agrees with what's stored. An id that comes again adds nothing to any total, whichever key sent it.
+- If the clock is in doubt, it's refused and changes nothing.
+- Otherwise each record gets the outcome in the table above, and that agrees with what's stored. An id that the meter already has stored adds nothing to any total, whichever key sent it. That a rotated key stands for the same meter is only tested.
 - No correction, and no stored record's standing quantity, is changed.
 - Each `merged` or `conflict` outcome adds one to the stored count of that resend.
 - Each `too_early` outcome adds one to the meter's `too_early_records`, and nothing to any total.
 - Other meters' records, totals and refusals aren't changed, and they make no difference to the reply. This says nothing of how long the reply takes.
 
-For a request of corrections that's saved, once its meter and its author are known:
+For a request of corrections, once its meter and its author are known:
 
-- Each correction is new, and is stored under its record and number, with its quantity, what it settles, the reason, the author and the time.
-- No other meter's totals change, and no record that it doesn't name. A difference of 0 changes no total.
-- A correction is made only if its record exists and its number is the next. One that settles nothing is rejected for no other reason.
+- A correction is rejected if its record doesn't exist or its number isn't the next. Otherwise only what it `settles` can get it rejected.
+- If the request is saved, each correction in it is new, and is stored under its record and number, with its quantity, what it settles, the reason, the author and the time.
+- A saved request changes no other meter's totals, and no record that it doesn't name. A difference of 0 changes no total.
 
-For a change of customer, once its request has been read:
+For a change of customer that's well formed, and doesn't repeat an `idempotency-key`:
 
-- Unless the store can't save it, it's refused just if the clock is in doubt or the meter is unknown, and then changes nothing.
+- If the clock is in doubt or the meter is unknown, it's refused and changes nothing.
 - Otherwise the meter is the new customer's, and so is each of its open periods whose cutoff is still to come. A period whose cutoff has passed keeps its customer, even if it hadn't been closed yet.
 - No total, record, resend, correction or refusal changes, and no other meter. Naming the customer that it already has leaves the meter as it was.
 
@@ -156,9 +161,9 @@ Counting a malformed batch adds one to its meter's `malformed_batches`, and chan
 
 For a closed period's invoice whose pages are read to the end, whatever is saved between them:
 
-- Each meter that has a total in the period has exactly one usage line, with its customer and its usage in that period, and no other meter has one.
+- Each meter that has a total in the period has exactly one usage line, with that period's customer and usage. No other meter has one.
 - Each adjustment line is one of the period's stored adjustments, none comes twice, and none with a quantity above 0 is missing. That holds because **every download checks** the lines that it reads from the disk's index, and stops if they're wrong. It isn't proved that the check always passes.
-- By the same check, the correction lines are just the period's stored late corrections whose difference isn't 0, each once and in order.
+- By the same check, the correction lines are exactly the period's stored late corrections whose difference isn't 0, each once and in order.
 
 ## What's only tested or checked at run time
 
