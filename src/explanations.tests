@@ -1,7 +1,7 @@
-import server/scenarios { power_loss, start, wait }
+import server/scenarios { Reply, TestClient, power_loss, start, wait }
 import ./scenes {
-  Usage, each_in_pages, february, install, january, move_clock_to, operator, rotate, upload,
-  with_server,
+  Usage, each_in_pages, february, install, january, move_clock_to, operator, r1, rotate, upload,
+  with_m1_and_bea, with_server,
 }
 
 with scenarios
@@ -119,5 +119,43 @@ test "a meter's records are listed in pages" {
     olga = operator()
     _ = upload(install(olga, "m1"), [february("c"), january("a"), february("b")])
     expect each_in_pages(olga, "/meters/m1/records", "records", "id") == ["a", "b", "c"]
+  })
+}
+
+// Returns the list of conflicts, which has to be just r1's one resend, shown in the same way.
+fn only_conflict(by: TestClient) -> Reply {
+  listed = by.get("/conflicts")
+  expect listed.int_at("conflicts.size") == 1
+  expect by.get("/meters/m1/records/r1").json_at("resends") == listed.json_at("conflicts")
+  listed
+}
+
+test "an id that's used again after a reset is shown as maybe separate usage, and can be added" {
+  with_m1_and_bea((m1, _) => {
+    _ = upload(m1, [r1(100)])
+    scenes.pass_cutoff("2027-03-04T00:00:00Z")
+    reused = Usage { id: "r1", at: "2027-03-04T00:00:00Z", quantity: 40 }
+    expect scenes.outcomes(upload(m1, [reused])) == ["conflict"]
+
+    bea = scenes.log_in("bea")
+    listed = only_conflict(bea)
+    expect listed.text_at("conflicts.0.why")
+      == "The meter had already used this id for 100 at 2027-02-27T08:00:00.000Z. "
+        + "That record stands, and this one is not billed. The times differ, so it may be "
+        + "separate usage, which is billed only if a correction adds it to that record."
+    expect listed.text_at("conflicts.0.record_at") == "2027-02-27T08:00:00.000Z"
+    expect listed.int_at("conflicts.0.standing_quantity") == 100
+
+    added = scenes.correct(bea, "m1", [scenes.settling(reused, 1, 140)])
+    expect added.int_at("corrections.0.difference") == 40
+    expect bea.get("/meters/m1").int_at("balance.lifetime_billed") == 140
+    told = bea.get("/meters/m1/records/r1")
+    expect scenes.field_lines(told, "resends", ["settled", "standing_quantity"]) == ["true 140"]
+
+    scenes.pass_cutoff("2027-04-03T00:00:00Z")
+    expect scenes.invoice(operator(), "2027-03")[1..] == [
+      "2027-03,usage,ann,m1,0,2027-03,,",
+      "2027-03,correction,ann,m1,40,2027-02,r1,2027-02-27T08:00:00.000Z",
+    ]
   })
 }
