@@ -148,17 +148,31 @@ fn Model.invoice_lines(self, month: Int) -> List<Text> {
   lines
 }
 
-fn Model.is_conflict(self, resend: Sent) -> Bool {
-  @records[(resend.meter, resend.id)].sent != resend
-}
+fn Model.record_of(self, resend: Sent) -> Sent { @records[(resend.meter, resend.id)].sent }
+
+fn Model.is_conflict(self, resend: Sent) -> Bool { @record_of(resend) != resend }
 
 fn Model.is_listed(self, resend: Sent) -> Bool { @is_conflict(resend) and not @settled.has(resend) }
+
+// Which of these a resend's explanation has is all that the model says of its words.
+const may_be_separate = "The times differ, so it may be separate usage"
+
+fn Model.remarks(self, resend: Sent) -> List<Text> {
+  record = @record_of(resend)
+  if @is_listed(resend) and resend.month != record.month { [may_be_separate] } else { [] }
+}
+
+fn remarks_in(why: Str) -> List<Text> {
+  if why.contains(may_be_separate) { [may_be_separate] } else { [] }
+}
 
 fn Model.resend_lines(self, counts: fn(Sent) -> Bool) -> List<Text> {
   lines = @resends.filter(counts).map(it => {
     outcome = if @is_conflict(it) { "conflict" } else { "merged" }
     at = "{period(it.month)}-01T00:00:00.000Z"
-    "{it.meter.name} {it.id.name} {at} {it.quantity} {outcome} {@settled.has(it)}"
+    record = @record_of(it)
+    "{it.meter.name} {it.id.name} {at} {it.quantity} {outcome} {@settled.has(it)} "
+      + "{period(record.month)}-01T00:00:00.000Z {@standing(record)} {@remarks(it)}"
   })
 
   lines.sorted()
@@ -167,9 +181,12 @@ fn Model.resend_lines(self, counts: fn(Sent) -> Bool) -> List<Text> {
 // The resends in one of a reply's lists, with a line for each time that one came.
 fn resend_lines(reply: Reply, list: Str) -> List<Text> {
   var lines = List<Text>()
-  fields: [Str] = ["meter", "id", "at", "quantity", "outcome", "settled"]
+  fields: [Str] = [
+    "meter", "id", "at", "quantity", "outcome", "settled", "record_at", "standing_quantity",
+  ]
   for i, line in scenes.field_lines(reply, list, fields) {
-    lines.grow_by(reply.int_at("{list}.{i}.times"), copy line)
+    remarks = remarks_in(reply.text_at("{list}.{i}.why"))
+    lines.grow_by(reply.int_at("{list}.{i}.times"), "{line} {remarks}")
   }
 
   lines.sorted()
@@ -292,6 +309,22 @@ test "the server agrees with the model once an invoiced meter has moved" (
   correcting = Fixed { record: 0, quantity, conflict: none, is_misnumbered: false }
   start: List<Step> = [:send(first), :correct(correcting), :pass_cutoff]
   run(start + [Step.change_customer(first.meter, :bob)] + steps + [Step.resend_all])
+}
+
+data Reused { month: Month, quantity: Amount }
+type FewReused = List<Reused> where it.size <= 4
+type FewFixed = List<Fixed> where it.size <= 3
+
+// Nor does it often have one id with several readings, and corrections of that record.
+test "the server agrees with the model about an id that's used again" (
+  quantity: Amount,
+  reused: FewReused,
+  fixes: FewFixed,
+) with scenarios {
+  set_time_limit(5m)
+  first = Sent { meter: :m1, id: :a, month: 2, quantity }
+  resends = reused.map(it => Step.send(Sent { ..first, month: it.month, quantity: it.quantity }))
+  run([Step.send(first)] + resends + fixes.map(it => Step.correct(it)))
 }
 
 fn run(steps: List<Step>) {
