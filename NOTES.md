@@ -23,7 +23,7 @@ None.
 
 ## Other rules that a user would notice
 
-- A record is known by its meter and the `id` that the meter gave it. If an id comes again with another time or quantity, the first stands, and the second is kept as a conflict. That's billed only if staff correct the record to its quantity. A reading that's resent under a new id is billed twice.
+- A record is known by its meter and the `id` that the meter gave it. If an id comes again with another time or quantity, the first stands, and the second is kept as a conflict. That's billed only if a correction puts it in the record's quantity. A reading that's resent under a new id is billed twice.
 - A billing period is a calendar month in UTC, the same for every customer.
 - A meter's lifetime billed usage is all of its usage that took place in periods which have closed, as corrected. On-time usage in an open period isn't billed yet, so it's shown apart.
 - The console is the operator's JSON routes, with no web page.

@@ -93,7 +93,17 @@ A request has a `reason` of 1 to 200 characters that isn't blank, and 1 to 1,000
 
 Only the *difference* from the last standing quantity is billed. If the record's own period is open, it goes into that period's usage. Otherwise the correction is late, and counts among the adjustments of the earliest open period, which may then be negative. Its invoice line has the signed difference, and the record's period, id and time. Those lines are in order of meter, time, record id and number. A difference of 0 changes no total and adds no line.
 
-To settle one of the record's listed conflicts, add `"settles": {"at": …, "quantity": …}`. Accept it by correcting the record to its quantity, or dismiss it by giving the standing one. That reading then leaves `GET /conflicts` for good, whichever key sends it, and has `"settled": true` among the record's resends. Naming any other reading gets 409 `no_such_conflict`.
+To settle one of the record's listed conflicts, add `"settles": {"at": …, "quantity": …}`. That reading then leaves `GET /conflicts` for good, whichever key sends it, and has `"settled": true` among the record's resends. Naming any other reading gets 409 `no_such_conflict`.
+
+Each resend or conflict is shown with its own `at` and `quantity`, and with its record's time and present standing quantity, as `record_at` and `standing_quantity`. The service can't know whether a conflict is the same reading or another, so staff decide. If the times differ, its `why` warns that it may be separate usage.
+
+| If the conflict is | Correct the record to |
+|-|-|
+| The same reading, with the right quantity | The conflict's quantity. That **replaces** the record's |
+| Separate usage, as when a meter was reset and started its ids again | The standing quantity **plus** the conflict's. Add it once, however many times or keys it's listed with |
+| Wrong, or already in the standing quantity | The standing quantity, which dismisses it |
+
+Adding has a limit: the added usage is billed as the first record's, under that record's time and period. So if that period has closed, it's a late correction, and it's never usage of the month in which it took place. The sum can be at most 1,000,000,000, like any quantity.
 
 A correction is shown with `meter`, `record`, `number`, `quantity`, `difference`, `billed_in`, `reason`, `by`, `made_at` and any `settles`.
 

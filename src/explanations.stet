@@ -69,6 +69,8 @@ data ResendView is Json {
   id: Text,
   at: Moment,
   quantity: Int,
+  record_at: Moment,
+  standing_quantity: Int,
   key_id: Text,
   times: Int,
   first_received_at: Moment,
@@ -89,6 +91,8 @@ fn ResendView.of(
     id,
     at: sent.at,
     quantity: sent.quantity,
+    record_at: first.reading.at,
+    standing_quantity: first.standing_quantity(),
     key_id: sent.key_id,
     times: resends.times,
     first_received_at: resends.first_at,
@@ -104,7 +108,7 @@ fn why_not_billed(sent: ResendKey, resends: Resends, first: Record) -> Text {
     verdict: Text = if resends.settled_by is some(number) {
       "Staff settled this conflict in correction {number} of that record."
     } else {
-      "That record stands, and this one is not billed."
+      why_unsettled(sent, first)
     }
 
     return "The meter had already used this id for {first.reading.quantity} at {first.reading.at}. "
@@ -113,6 +117,14 @@ fn why_not_billed(sent: ResendKey, resends: Resends, first: Record) -> Text {
 
   key = if sent.key_id == first.key_id { "the same key" } else { "an earlier key" }
   "The meter had already sent this record under {key}, so it is not counted again."
+}
+
+fn why_unsettled(sent: ResendKey, first: Record) -> Text {
+  billed = "That record stands, and this one is not billed."
+  if sent.at == first.reading.at { return billed }
+
+  "{billed} The times differ, so it may be separate usage, "
+    + "which is billed only if a correction adds it to that record."
 }
 
 data Explanation { record: RecordView, resends: List<ResendView>, next: Text? }
