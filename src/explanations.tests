@@ -159,3 +159,24 @@ test "an id that's used again after a reset is shown as maybe separate usage, an
     ]
   })
 }
+
+test "a conflict's explanation follows its record's corrections, until it's settled" {
+  with_m1_and_bea((m1, bea) => {
+    for quantity in [100, 40] { _ = upload(m1, [r1(quantity)]) }
+    first_use = "The meter had already used this id for 100 at 2027-02-27T08:00:00.000Z."
+    var listed = only_conflict(bea)
+    expect listed.text_at("conflicts.0.why")
+      == "{first_use} That record stands, and this one is not billed."
+    expect listed.int_at("conflicts.0.standing_quantity") == 100
+
+    for i, quantity in [40, 0] {
+      expect scenes.correct(bea, "m1", [scenes.fix("r1", i + 1, quantity)]).status() == 200
+      listed = only_conflict(bea)
+      expect listed.text_at("conflicts.0.why")
+        == "{first_use} Staff have corrected the record, so {quantity} is billed for it now. "
+          + "The conflict isn't settled."
+      expect listed.int_at("conflicts.0.standing_quantity") == quantity
+      expect bea.get("/meters/m1").int_at("balance.unbilled") == quantity
+    }
+  })
+}
