@@ -154,16 +154,36 @@ fn Model.is_conflict(self, resend: Sent) -> Bool { @record_of(resend) != resend 
 
 fn Model.is_listed(self, resend: Sent) -> Bool { @is_conflict(resend) and not @settled.has(resend) }
 
-// Which of these a resend's explanation has is all that the model says of its words.
-const may_be_separate = "The times differ, so it may be separate usage"
-
-fn Model.remarks(self, resend: Sent) -> List<Text> {
-  record = @record_of(resend)
-  if @is_listed(resend) and resend.month != record.month { [may_be_separate] } else { [] }
+// What a resend's explanation says about billing.
+data Remarks {
+  is_not_billed: Bool = false,
+  is_corrected: Bool = false,
+  billed_now: Int? = none,
+  is_still_unsettled: Bool = false,
+  may_be_separate: Bool = false,
 }
 
-fn remarks_in(why: Str) -> List<Text> {
-  if why.contains(may_be_separate) { [may_be_separate] } else { [] }
+fn Model.remarks(self, resend: Sent) -> Remarks {
+  if not @is_listed(resend) { return Remarks {} }
+  record = @record_of(resend)
+  is_corrected = not @trail(record).is_empty()
+  Remarks {
+    is_not_billed: not is_corrected,
+    is_corrected,
+    billed_now: if is_corrected { @standing(record) } else { none },
+    is_still_unsettled: is_corrected,
+    may_be_separate: resend.month != record.month,
+  }
+}
+
+fn remarks_in(why: Str) -> Remarks {
+  Remarks {
+    is_not_billed: why.contains("record stands") or why.contains("not billed"),
+    is_corrected: why.contains("Staff have corrected the record"),
+    billed_now: why.cut_text(" is billed for it now").0.cut_last(' ').1?.to_int(),
+    is_still_unsettled: why.contains("isn't settled"),
+    may_be_separate: why.contains("The times differ, so it may be separate usage"),
+  }
 }
 
 fn Model.resend_lines(self, counts: fn(Sent) -> Bool) -> List<Text> {
