@@ -95,7 +95,7 @@ Only the *difference* from the last standing quantity is billed. If the record's
 
 To settle one of the record's listed conflicts, add `"settles": {"at": …, "quantity": …}`. That reading then leaves `GET /conflicts` for good, whichever key sends it, and has `"settled": true` among the record's resends. Naming any other reading gets 409 `no_such_conflict`.
 
-Each resend or conflict is shown with its own `at` and `quantity`, and with its record's time and present standing quantity, as `record_at` and `standing_quantity`. The service can't know whether a conflict is the same reading or another, so staff decide. If the times differ, its `why` warns that it may be separate usage.
+Each resend or conflict is shown with its own `at` and `quantity`, and with its record's time and present standing quantity, as `record_at` and `standing_quantity`. The service can't know whether a conflict is the same reading or another, so staff decide. Until it's settled, its `why` warns that it may be separate usage if the times differ, and says what's now billed if the record has been corrected.
 
 | If the conflict is | Correct the record to |
 |-|-|

@@ -99,11 +99,11 @@ fn ResendView.of(
     last_received_at: resends.last_at,
     outcome: if resends.is_conflict { :conflict } else { :merged },
     settled: resends.settled_by is not none,
-    why: why_not_billed(sent, resends, first),
+    why: why_not_counted(sent, resends, first),
   }
 }
 
-fn why_not_billed(sent: ResendKey, resends: Resends, first: Record) -> Text {
+fn why_not_counted(sent: ResendKey, resends: Resends, first: Record) -> Text {
   if resends.is_conflict {
     verdict: Text = if resends.settled_by is some(number) {
       "Staff settled this conflict in correction {number} of that record."
@@ -120,7 +120,13 @@ fn why_not_billed(sent: ResendKey, resends: Resends, first: Record) -> Text {
 }
 
 fn why_unsettled(sent: ResendKey, first: Record) -> Text {
-  billed = "That record stands, and this one is not billed."
+  billed: Text = if first.corrections() == 0 {
+    "That record stands, and this one is not billed."
+  } else {
+    "Staff have corrected the record, so {first.standing_quantity()} is billed for it now. "
+      + "The conflict isn't settled."
+  }
+
   if sent.at == first.reading.at { return billed }
 
   "{billed} The times differ, so it may be separate usage, "
