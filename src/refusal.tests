@@ -72,6 +72,37 @@ test "malformed batches under working keys are listed in pages, in order of mete
   })
 }
 
+test "an upload that's too large is counted under a working key, unless the clock is in doubt" {
+  set_time_limit(5m)
+  with_new_data(() => {
+    start_with("")
+    olga = operator()
+    (m1, m2) = (install(olga, "m1"), install(olga, "m2"))
+    _ = olga.delete("/meters/m2/key")
+    backlog = scenes.batch(List.filled_by(9_000, i => february("reading-{i}")))
+    for body in [backlog, "x".repeat(4_000_000)] {
+      reply = m1.post("/usage", body)
+      expect reply.status() == 413
+      expect reply.body == `{"error":"too_large","message":"the request is too large"}`
+    }
+
+    expect m2.post("/usage", backlog).status() == 401
+
+    kill()
+    start_with("")
+    seen = olga.get("/refusals")
+    expect refusal_lines(seen) == ["m1 ann 0 2"]
+    expect seen.text_at("refusals.0.last_reason").contains("too large")
+    expect olga.get("/meters/m1/records").int_at("records.size") == 0
+
+    kill()
+    move_clock_to("2027-05-10T00:00:00Z")
+    start_with("")
+    expect m1.post("/usage", backlog).status() == 413
+    expect operator().get("/refusals").body == seen.body
+  })
+}
+
 type Offset = Int where 0 <= it <= 70
 data Damage { at: Offset, cut: Offset, put: Text }
 
