@@ -129,6 +129,53 @@ test "an upload is counted as malformed just if it gets 400, with the start of i
   })
 }
 
+// README.md gives these.
+const largest_taken = 524_288
+const largest_counted = 4_194_304
+
+type Contents = good | bad_record | not_json | compressed
+type Excess = Int where 1 <= it <= largest_counted - largest_taken
+type BodySize = small | at_limit | over_limit_by(Excess)
+
+test "a refused upload of any size changes no bill, and is counted if README.md says so" (
+  contents: Contents,
+  size: BodySize,
+  clock: scenes.ClockState,
+) {
+  set_time_limit(5m)
+  with_server(() => {
+    var meter = install(operator(), "m1")
+    if contents is :compressed { meter = meter.with_header("content-encoding", "gzip") }
+    text = match contents {
+      :good | :compressed => scenes.batch([r1()])
+      :bad_record => scenes.batch([r1(), february("r3", -1)])
+      :not_json => "x"
+    }
+
+    bytes = match size {
+      :small => text.size
+      :at_limit => largest_taken
+      :over_limit_by(excess) => largest_taken + excess
+    }
+
+    status = match (size, clock, contents) {
+      (:over_limit_by(_), _, _) => 413
+      (_, :in_doubt, _) => 503
+      (_, _, :compressed) => 415
+      (_, :just_jumped, _) => 503
+      (_, :right, :good) => 200
+      (_, :right, _) => 400
+    }
+
+    olga = scenes.set_clock(clock)
+    expect meter.post("/usage", text + " ".repeat(bytes - text.size)).status() == status
+    expect olga.get("/meters/m1").int_at("balance.unbilled") == if status == 200 { 5 } else { 0 }
+
+    is_counted = clock is :right and status is 400 | 413
+    expect refusal_lines(olga.get("/refusals")) == if is_counted { ["m1 ann 0 1"] } else { [] }
+  })
+}
+
 test "a long reason is cut to 200 characters" {
   refusals = with_one_more(none, :malformed, "é".repeat(each(200, 201, 5_000)), Moment.epoch())
   expect refusals.last_reason == "é".repeat(200)

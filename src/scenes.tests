@@ -124,6 +124,19 @@ pub fn pass_cutoff(cutoff: Str) {
   wait(3s)
 }
 
+// With `just_jumped`, a route's first look at the clock finds no doubt, and its change then does.
+pub type ClockState = right | in_doubt | just_jumped
+
+// Returns the operator, who has logged in since.
+pub fn set_clock(state: ClockState) -> TestClient {
+  if state is not :right { move_clock_to("2027-04-03T00:00:10Z") }
+  olga = operator()
+
+  // A change's time stands still through a short step back from the login's.
+  if state is :just_jumped { move_clock(-30s) }
+  olga
+}
+
 pub fn close_through(by: TestClient, period: Str) -> Reply {
   by.post("/periods/close", json.object().put("through", period).finish())
 }
