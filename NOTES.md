@@ -16,7 +16,7 @@ None.
 8. Every resend is kept for staff to see, and a conflict is listed until a correction settles it, so none goes unheard of.
 9. A cutoff moves only when the owner gives a new value for it.
 10. After the first start, two periods never close at once unless an operator confirms it.
-11. A refused record or batch changes no bill, and staff can always see that it happened.
+11. A refused record or batch changes no bill, and staff can see that it happened, within the limits that README.md gives.
 12. Every correction is kept for good, with who made it and why. It applies once, and no resend undoes it.
 13. Only an operator can change whose meter it is. A change that got 200 is never lost, and changes no quantity.
 14. Whatever is still to be billed for a meter goes to the customer that it has now, whenever the usage took place.
@@ -36,7 +36,6 @@ None.
 - An invoice has no line for a meter with no records or corrections billed in that period. A meter with only adjustments or late corrections has a usage line of 0.
 - If an invoice's adjustments and corrections don't match its totals, as when the data is damaged, its download gets 500 or is cut short, and the log says why. A client has to throw away a download that didn't end cleanly.
 - A batch has at most 1,000 records, and is saved whole or not at all. One malformed record gets the whole batch a 400, which uses no allowance.
-- A request that isn't valid HTTP, such as one with a broken `content-length` or chunk, needn't count as a refusal, and doesn't. Nor does a 408 or a 415.
 - A meter's entry in the refusals stays for good, even once its records have been resent and counted. Of several early records in a batch, the reason names the last.
 - A refusal is saved before its reply is sent. If it can't be, as on a full disk, the upload gets that error instead, and the meter resends.
 - A request for corrections is refused for the first of these that applies: the clock is in doubt (503), it's malformed (400), its meter is unknown (404), or one of its corrections can't be made. The first such correction is the one that's named, and it's checked for its record, then its number, and then what it settles.

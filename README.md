@@ -83,7 +83,13 @@ A record's `id` is the meter's own, and has to be the same in every resend. `at`
 | `conflict` | Has an id that had already come with another time or quantity. The first stands |
 | `too_early` | Is dated over 24 hours ahead, and is only counted in `GET /refusals`. It can be sent again later |
 
-An entry in `GET /refusals` has `meter`, `customer`, `too_early_records`, `malformed_batches`, `last_at` and `last_reason`. A malformed batch is an upload that got 400 under a working key, and replies of 401, 413, 429 and 503 aren't counted. The counts are of every sending, repeats too. `last_at` is the server's time of the latest refusal, and `last_reason` has at most 200 characters.
+An entry in `GET /refusals` has `meter`, `customer`, `too_early_records`, `malformed_batches`, `last_at` and `last_reason`. A malformed batch is an upload under a working key that got 400, or 413 for a body of over 524,288 bytes (512 KiB). Neither uses any allowance. The counts are of every sending, repeats too. `last_at` is the server's time of the latest refusal, and `last_reason` has at most 200 characters.
+
+These refusals aren't counted:
+
+- A body of over 4,194,304 bytes (4 MiB), which gets 413 without being read.
+- A 413 while the clock is in doubt.
+- Any other status, such as 401, 408, 415, 422, 429, 503 or 507, and a request that isn't valid HTTP, such as one with a broken `content-length` or chunk.
 
 ## Correcting a record
 
@@ -188,7 +194,7 @@ Tested:
 - That the allowance runs out, refills, and is each meter's own, whichever key it uses and among 120,000 meters.
 - That a period closes by itself at its cutoff, and that `CUTOFF_HOURS` is read into the calendar at each start, with a missing or blank one as no value. Generated starts, jumps of the clock and confirmations are compared with a plain model.
 - That while the clock is in doubt any batch gets 503 and uses no allowance, a correction or a change of customer gets 503, staff can do their other work, and the log says what to do.
-- That each batch which gets 400 is counted as malformed and no other is, and an entry's time and reason.
+- That each batch which gets 400 or 413 is counted as malformed, within the limits above, and no other is, and an entry's time and reason.
 - That an acknowledged record, correction, change of customer or refusal survives a crash, a power loss or a bad disk, that uploads which race or are cut off count once, and that corrections which race apply once.
 
 Each change is checked as it's saved. It's refused if it would:

@@ -146,16 +146,17 @@ test "a refused upload of any size changes no bill, and is counted if README.md 
   with_server(() => {
     var meter = install(operator(), "m1")
     if contents is :compressed { meter = meter.with_header("content-encoding", "gzip") }
-    text = match contents {
-      :good | :compressed => scenes.batch([r1()])
-      :bad_record => scenes.batch([r1(), february("r3", -1)])
-      :not_json => "x"
+    var body: List<u8> = match contents {
+      :good => scenes.batch([r1()]).into_bytes()
+      :bad_record => scenes.batch([r1(), february("r3", -1)]).into_bytes()
+      :not_json => ['x']
+      :compressed => [0x1f, 0x8b, 8]  // how gzip begins
     }
 
-    bytes = match size {
-      :small => text.size
-      :at_limit => largest_taken
-      :over_limit_by(excess) => largest_taken + excess
+    match size {
+      :small => {}
+      :at_limit => body.grow_to(largest_taken, ' ')
+      :over_limit_by(excess) => body.grow_to(largest_taken + excess, ' ')
     }
 
     status = match (size, clock, contents) {
@@ -168,7 +169,7 @@ test "a refused upload of any size changes no bill, and is counted if README.md 
     }
 
     olga = scenes.set_clock(clock)
-    expect meter.post("/usage", text + " ".repeat(bytes - text.size)).status() == status
+    expect meter.call_with_bytes("POST", "/usage", body).status() == status
     expect olga.get("/meters/m1").int_at("balance.unbilled") == if status == 200 { 5 } else { 0 }
 
     is_counted = clock is :right and status is 400 | 413
@@ -181,14 +182,17 @@ test "a long reason is cut to 200 characters" {
   expect refusals.last_reason == "é".repeat(200)
 }
 
-test "a body that's too large, or a refusal that can't be saved, isn't counted" {
+test "a body that's too large even to read, or a refusal that can't be saved, isn't counted" {
   with_server(() => {
     olga = operator()
     meter = install(olga, "m1")
-    expect meter.post("/usage", "x".repeat(600_000)).status() == 413
+    expect meter.post("/usage", "x".repeat(largest_counted + 1)).status() == 413
 
     scenarios.set_disk_fault(:full)
-    expect meter.post("/usage", "x").status() == 507
+    for bytes in [1, 600_000] {
+      expect meter.post("/usage", "x".repeat(bytes)).status() == 507
+    }
+
     expect upload(meter, [r2()]).status() == 507
     expect refusal_lines(olga.get("/refusals")).is_empty()
   })

@@ -1,4 +1,5 @@
 // The one route that a meter's key can use.
+import error
 import json { Json }
 import system
 import server/http { Request, Response, SignedIn }
@@ -11,8 +12,13 @@ import ./ledger { Outcome, Sender, SentRecord }
 import ./periods { refuse_in_doubt }
 import ./state { State, database }
 
+const max_upload_bytes = 512 << 10
+
+// The route reads more than it takes, because staff never hear of what the library refuses for it.
+const max_counted_bytes = 4 << 20
+
 pub fn add_routes(edit router: http.Router<Text>) {
-  options = http.Options { caller_kinds: access.meter_keys, max_body: 512 << 10 }
+  options = http.Options { caller_kinds: access.meter_keys, max_body: max_counted_bytes }
   router.with(options, group => group.write("POST /usage", upload))
 }
 
@@ -34,8 +40,18 @@ const allowance = rate.Rate {
 }
 
 // A batch is one change, so it's saved whole or not at all.
-fn upload(caller: SignedIn<Text>, request: Request, body: http.Later<Upload>) -> Response {
+fn upload(
+  caller: SignedIn<Text>,
+  request: Request,
+  raw: http.Body,
+  body: http.Later<Upload>,
+) -> Response {
   sender = access.sender(database.members(), caller)
+  if raw.bytes.size > max_upload_bytes {
+    save_too_large(caller, sender, raw.bytes.size)
+    fail error.new(413, "the request is too large", code: "too_large")
+  }
+
   refuse_in_doubt(database.state().calendar, Clock.now())
   sent = body.read() catch e {
     if e.status == 400 { save_malformed(caller, sender, e.public_message()) }
@@ -64,8 +80,17 @@ fn upload(caller: SignedIn<Text>, request: Request, body: http.Later<Upload>) ->
   response
 }
 
-// If this can't be saved, the meter gets that failure and not the 400, which staff wouldn't know
-// of.
+// While the clock is in doubt this saves nothing, and the meter still gets its 413.
+fn save_too_large(caller: SignedIn<Text>, sender: Sender, bytes: Int) {
+  if database.state().calendar.is_in_doubt(Clock.now()) { return }
+  reason = "the upload was too large: {bytes} bytes, and the limit is {max_upload_bytes}"
+  save_malformed(caller, sender, reason) catch e {
+    if e.code != "clock_in_doubt" { fail e }
+  }
+}
+
+// If this can't be saved, the meter gets that failure and not the 400 or 413, which staff wouldn't
+// know of.
 fn save_malformed(caller: SignedIn<Text>, sender: Sender, reason: Str) {
   database.change(caller, (state, tx) => {
     refuse_in_doubt(state.calendar, tx.now)

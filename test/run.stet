@@ -134,6 +134,9 @@ fn main() {
   too_many = Upload { records: batch(0, last_month).records + batch(1, last_month).records }
   check(status_of(rotated, too_many) == 400, "a batch that's too long is malformed")
 
+  largest_counted = web.Request { method: "POST", body: :json(" ".repeat(4 << 20)) }
+  check(rotated.send("/usage", largest_counted).status() == 413, "a body can be too large")
+
   // Another meter's late records are all voided, so they add lines and nothing to the sum.
   _ = olga.post("/meters", :json(`{"id":"m2","customer":"bo"}`))
   faulty = client(url, olga.post_json<Issued>("/meters/m2/key", `{}`).key)
@@ -155,7 +158,7 @@ fn main() {
   send(rotated, batch(batches + 1, Clock.now() + 72h), "too_early")
   refusals = olga.get_json<Refusals>("/refusals").refusals
   check(
-    refusals == [Refusal { too_early_records: batch_size, malformed_batches: 1 }],
+    refusals == [Refusal { too_early_records: batch_size, malformed_batches: 2 }],
     "staff see what was refused",
   )
 
