@@ -1,8 +1,8 @@
 import tasks
 import server/scenarios {
-  TestClient, anonymous, checkpoint, count_writes_containing, kill, move_clock, start,
+  TestClient, anonymous, checkpoint, count_writes_containing, kill, move_clock, start, wait,
 }
-import ./scenes { operator, with_server }
+import ./scenes { move_clock_to, operator, r1, upload, with_m1_and_bea, with_server }
 
 with scenarios
 
@@ -47,6 +47,60 @@ test "a key is issued, rotated, withdrawn and issued again" {
     expect olga.delete("/meters/m1/key").status() == 204
     expect key_in_list(olga) == "null"
     expect olga.post("/meters/m1/key", "").status() == 201
+  })
+}
+
+fn last_use(by: TestClient) -> Text { by.get("/meters").json_at("meters.0.key.last_used_at") }
+
+fn was_last_used_in(by: TestClient, minute: Str) -> Bool { last_use(by).contains("{minute}:") }
+
+test "a key's last use outlasts a crash, and shows a meter that missed a rotation" {
+  with_m1_and_bea((m1, bea) => {
+    expect last_use(bea) == "null"
+    move_clock_to("2027-03-01T01:00:00Z")
+    expect upload(m1, [r1(100)]).status() == 200
+    wait(10m)
+    expect was_last_used_in(bea, "2027-03-01T01:00")
+
+    before = last_use(bea)
+    kill()
+    scenes.start_with("")
+    expect last_use(bea) == before
+
+    _ = scenes.rotate(operator(), "m1")
+    expect upload(m1, [r1(100)]).status() == 401
+    wait(10m)
+    expect last_use(bea) == "null" and bea.get("/refusals").int_at("refusals.size") == 0
+  })
+}
+
+type Attempt = saved | malformed | too_large_to_count | on_full_disk | in_doubt
+
+test "an upload is a use of its key whatever the reply, and is safe after five minutes" {
+  attempt = each(Attempt.all)
+  with_m1_and_bea((m1, _) => {
+    _ = upload(m1, [r1(100)])
+    minute = if attempt is :in_doubt { "2027-05-10T00:00" } else { "2027-03-01T01:00" }
+    move_clock_to("{minute}:00Z")
+    if attempt is :on_full_disk { scenarios.set_disk_fault(:full) }
+    (body, status) = match attempt {
+      :saved => (scenes.batch([r1(100)]), 200)
+      :malformed => (scenes.batch([r1(-1)]), 400)
+      :too_large_to_count => ("x".repeat(5_000_000), 413)
+      :on_full_disk => (scenes.batch([r1(100)]), 507)
+      :in_doubt => (scenes.batch([r1(100)]), 503)
+    }
+
+    expect m1.post("/usage", body).status() == status
+    if attempt is :on_full_disk {
+      wait(10m)
+      scenarios.set_disk_fault(:ok)
+    }
+
+    wait(5m)
+    scenarios.power_loss()
+    scenes.start_with("")
+    expect was_last_used_in(operator(), minute)
   })
 }
 
