@@ -2,7 +2,7 @@
 
 ## Open questions about the spec
 
-None.
+- Should a key's `last_used_at` go back when the server's clock is corrected? It doesn't, so after a jump ahead, a key that was used meanwhile shows that future time until it's rotated. A missed rotation still shows, since a new key starts at null.
 
 ## Rules that must always hold
 

@@ -59,7 +59,7 @@ Callers send `Authorization: Bearer` with a login's token or a meter's key. An o
 | | `POST /periods/close` | Takes `{through}` while the clock is in doubt, and returns what `GET /periods` then does |
 | Billing staff | `GET /periods` | Each period's cutoff, or when it closed, and `clock_in_doubt` |
 | | `GET /periods/2027-02/invoice.csv` | A closed period's invoice lines: a `usage` line for each meter, then an `adjustment` line for each late record, and then a `correction` line for each late correction that made a difference |
-| | `GET /meters` | The meters, with their customers and their keys' ids |
+| | `GET /meters` | The meters, with their customers, and each `key`'s `id`, `issued_at` and `last_used_at` |
 | | `GET /meters/:meter` | Its total in each period, and its lifetime billed usage |
 | | `GET /meters/:meter/records` | Its records |
 | | `GET /meters/:meter/records/:id` | Why a record was counted or deferred, and why each resend was merged |
@@ -90,6 +90,10 @@ These refusals aren't counted:
 - A body of over 4,194,304 bytes (4 MiB), which gets 413 without being read.
 - A 413 while the clock is in doubt.
 - Any other status, such as 401, 408, 415, 422, 429, 503 or 507, and a request that isn't valid HTTP, such as one with a broken `content-length` or chunk.
+
+A 401 doesn't say which meter got it, so look for those in `GET /meters`. A key's `last_used_at` is the server's time when it was last used, whatever the reply, or null if it never was. **A meter has missed a rotation if that stays null** for longer after `issued_at` than the meter goes between uploads, since using an old key doesn't change it.
+
+`last_used_at` may leave out the last five minutes' use, or any since the disk filled, and otherwise survives a restart. It never goes back, so a use while the server's clock was ahead hides later ones, until the clock passes that time or the key is rotated.
 
 ## Correcting a record
 
@@ -190,6 +194,7 @@ Tested:
 - What's in the replies, the explanations and the lists of conflicts and corrections, which are also read from indexes on disk. Generated histories compare outcomes, customers, balances, invoices, resends, corrections, conflicts and refusals with a plain model.
 - That only a listed conflict can be settled, and that it then leaves the list under every key, including a later one.
 - Who may use each route, which meter a key stands for, that an old key stops working, and that a change of customer leaves the meter's key and allowance alone.
+- That a key's last use is shown, whatever its upload's reply, and survives a crash or a power loss.
 - That the rest of the server tells a meter nothing about another's records either. A scene is run with and without them, and all that the meter is sent has to match.
 - That the allowance runs out, refills, and is each meter's own, whichever key it uses and among 120,000 meters.
 - That a period closes by itself at its cutoff, and that `CUTOFF_HOURS` is read into the calendar at each start, with a missing or blank one as no value. Generated starts, jumps of the clock and confirmations are compared with a plain model.

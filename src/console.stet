@@ -38,7 +38,8 @@ fn register(operator: Operator, request: Request, new: Registration) -> Response
   })
 }
 
-data KeyView is Json { id: Text, issued_at: Moment }
+data KeyView { id: Text, issued_at: Moment, last_used_at: Moment? }
+KeyView is Json { writes_null = true }
 
 data MeterView { id: Text, customer: Text, key: KeyView? }
 MeterView is Json { writes_null = true }
@@ -51,7 +52,12 @@ fn list(_: Reader, request: Request, paging: Paging) -> MeterPage {
   database.read(request, state => {
     page = state.meters.all().page(paging.from, paging.limit, (id, meter) => {
       keys = api_keys.list(all_members, :team(id))
-      key = keys.last().map(last => KeyView { id: last.id, issued_at: last.created_at })
+      key = keys.last().map(last => KeyView {
+        id: last.id,
+        issued_at: last.created_at,
+        last_used_at: last.last_used_at,
+      })
+
       MeterView { id, customer: meter.customer, key }
     })
 
@@ -74,6 +80,8 @@ fn rotate_key(operator: Operator, request: Request, meter: MeterId) -> Response 
 const password_grace = 10m
 
 fn no_key() -> error.Error { error.conflict("the meter has no key", code: "no_key") }
+
+data NewKey is Json { id: Text, issued_at: Moment }
 
 // Makes the meter's only key. server/api_keys adds its text to the response, and stores only a
 // hash.
@@ -98,7 +106,7 @@ fn create_key(operator: Operator, request: Request, meter: MeterId, change: KeyC
       }
 
       for other in older { api_keys.revoke(edit tx, :team(meter), other.id) }
-      Created(KeyView { id: key.id, issued_at: key.created_at }).respond()
+      Created(NewKey { id: key.id, issued_at: key.created_at }).respond()
     },
   )
 }
