@@ -205,6 +205,28 @@ test "resends use up the allowance too" {
   })
 }
 
+test "uploads that a full disk refused leave the allowance for records that are still in time" {
+  set_time_limit(5m)
+  scenes.with_m1_and_bea((m1, _) => {
+    body = scenes.batch(List.filled_by(1_000, i => february("r{i}")))
+    scenes.move_clock_to("2027-03-02T23:50:00Z")
+    scenarios.set_disk_fault(:full)
+    for _ in 0..150 { expect m1.post("/usage", body).status() == 507 }
+
+    scenarios.set_disk_fault(:ok)
+    reply = m1.post("/usage", body)
+    expect reply.status() == 200
+    expect reply.body.count(`"outcome":"counted","billed_in":"2027-02"`) == 1_000
+    for _ in 0..99 { expect m1.post("/usage", body).status() == 200 }
+    expect m1.post("/usage", body).status() == 429
+
+    // A restart resets the allowance.
+    scenarios.kill()
+    scenes.start_with("")
+    expect m1.post("/usage", body).status() == 200
+  })
+}
+
 test "while the clock is in doubt, any batch gets 503, and uses no allowance" {
   set_time_limit(5m)
   with_server(() => {
