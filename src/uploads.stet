@@ -1,12 +1,11 @@
 // The one route that a meter's key can use.
 import error
 import json { Json }
-import system
 import server/http { Request, Response, SignedIn }
-import server/rate
 import server/rules
 import server/verbs { Verbs }
 import ./access
+import ./allowance
 import ./calendar { Period }
 import ./ledger { Outcome, Sender, SentRecord }
 import ./periods { refuse_in_doubt }
@@ -28,17 +27,6 @@ data Upload is Json { records: Batch }
 data Receipt is Json { id: Text, outcome: Text, billed_in: Period? = none }
 data Receipts is Json { results: List<Receipt> }
 
-// This keeps a broken or stolen meter from quickly filling the disk. It's counted by meter, so a
-// new key doesn't bring a new allowance. Past `max_keys`, meters would share allowances, and it
-// needs no limit because only an operator can add a meter.
-const allowance = rate.Rate {
-  name: "records",
-  n: 100_000,
-  per: 24h,
-  burst: 100_000,
-  max_keys: system.no_limit,
-}
-
 // A batch is one change, so it's saved whole or not at all.
 fn upload(
   caller: SignedIn<Text>,
@@ -58,26 +46,11 @@ fn upload(
     fail e
   }
 
-  batch = sent.records
-  charge = rate.try_charge(allowance, sender.meter, batch.size)
-    else fail rate.over_limit_error(allowance, sender.meter, batch.size)
-
   // The records' own ids make a retry safe, and unlike an idempotency key they never expire.
-  response = database.write(request, rules.caller(caller).ignore_idempotency_key(), (state, tx) => {
-    save(edit state, sender, batch, tx.now)
-  }) catch e {
-    // The clock may have jumped while the change waited for its turn.
-    if e.code == "clock_in_doubt" {
-      rate.refund(allowance, take charge)
-    } else {
-      rate.commit(take charge)
-    }
-
-    fail e
-  }
-
-  rate.commit(take charge)
-  response
+  author = rules.caller(caller).ignore_idempotency_key()
+  allowance.spend(sender.meter, sent.records.size, () => {
+    database.write(request, author, (state, tx) => save(edit state, sender, sent.records, tx.now))
+  })
 }
 
 // While the clock is in doubt this saves nothing, and the meter still gets its 413.

@@ -188,12 +188,6 @@ test "each meter has its own allowance, which refills" {
   })
 }
 
-// server/rate's default is to track 100,000 keys. That many meters are too slow to install here.
-test "a meter has its whole allowance, however many others have used up theirs" {
-  set_time_limit(5m)
-  for number in 0..120_000 { expect rate.spend(allowance, "m{number}", 100_000) }
-}
-
 test "resends use up the allowance too" {
   set_time_limit(5m)
   with_server(() => {
@@ -224,6 +218,22 @@ test "uploads that a full disk refused leave the allowance for records that are 
     scenarios.kill()
     scenes.start_with("")
     expect m1.post("/usage", body).status() == 200
+  })
+}
+
+test "of the uploads that a failing disk refused, just the one that may be saved uses allowance" {
+  set_time_limit(5m)
+  with_server(() => {
+    meter = install(operator(), "m1")
+    for _ in 0..98 { expect spend(meter, 1_000) == 200 }
+
+    // Once a sync has failed, the store refuses changes without trying them.
+    scenarios.set_disk_fault(:error)
+    for _ in 0..3 { expect spend(meter, 1_000) == 503 }
+    scenarios.set_disk_fault(:ok)
+    wait(5s)
+    expect spend(meter, 1_000) == 200
+    expect spend(meter, 100) == 429
   })
 }
 
