@@ -20,6 +20,8 @@
 12. Every correction is kept for good, with who made it and why. It applies once, and no resend undoes it.
 13. Only an operator can change whose meter it is. A change that got 200 is never lost, and changes no quantity.
 14. Whatever is still to be billed for a meter goes to the customer that it has now, whenever the usage took place.
+15. What staff are told of a conflict always agrees with what's billed.
+16. An upload that the service failed to save costs my meter none of its allowance.
 
 ## Other rules that a user would notice
 
@@ -48,6 +50,7 @@
 - A change of customer is refused for the first of these that applies: the clock is in doubt (503), it's malformed (400), or its meter is unknown (404). The 503 comes even if it names the customer that the meter already has.
 - A change of customer that repeats an `idempotency-key` gets the first reply and changes nothing, as a registration does. Without one, the change that's saved last stands, even if it's a slow retry.
 - A meter may send 100,000 records at once, and 100,000 more each day, counting resends. Past that it gets 429. A restart resets the allowance, and a new key doesn't. Each meter has its own.
+- An upload holds its share of the allowance while it's being saved. It gets that back if it saves nothing, whatever the error, and not if it was saved or may have been, even if its reply is lost. One that's stopped by a panic or a limit always gets it back, since nothing can then tell how far it got.
 - A meter has at most one key. Rotating or withdrawing it stops the old one at once. Issuing fails if it has one, and rotating fails if it has none, so if the reply with a new key is lost, rotate.
 - An operator who logged in over ten minutes ago has to send `{"password": …}` to issue or rotate a key.
 - Operators are added only by the server's settings. One can remove any other member of staff. The keys that a removed operator issued keep working until they're rotated or withdrawn.

@@ -197,6 +197,7 @@ Tested:
 - That a key's last use is shown, whatever its upload's reply, and survives a crash or a power loss.
 - That the rest of the server tells a meter nothing about another's records either. A scene is run with and without them, and all that the meter is sent has to match.
 - That the allowance runs out, refills, and is each meter's own, whichever key it uses and among 120,000 meters.
+- That an upload which saves nothing uses no allowance, and one that may have been saved does. Scenes have a full disk and a failing one, and generated uploads end with any error, a panic or the limit on CPU time.
 - That a period closes by itself at its cutoff, and that `CUTOFF_HOURS` is read into the calendar at each start, with a missing or blank one as no value. Generated starts, jumps of the clock and confirmations are compared with a plain model.
 - That while the clock is in doubt any batch gets 503 and uses no allowance, a correction or a change of customer gets 503, staff can do their other work, and the log says what to do.
 - That each batch which gets 400 or 413 is counted as malformed, within the limits above, and no other is, and an entry's time and reason.

@@ -6,13 +6,16 @@ type Records = Int where 0 <= it <= 100_000
 type Status = u16 where 400 <= it <= 599
 
 // The last two stop a request where it is, so none of its `catch` code runs.
-type Ending = saved | maybe_saved | refused(Status) | panicked | over_cpu
+type Ending = saved | maybe_saved | failed(Status) | panicked | over_cpu
+
+// An error of 502 or 504 says that the work may have been done.
+fn Ending.may_have_saved(self) -> Bool { self is :saved | :maybe_saved | :failed(502 | 504) }
 
 fn end_with(ending: Ending) {
   match ending {
     :saved => {}
     :maybe_saved => fail error.outcome_unknown("a sync failed", :down, :app)
-    :refused(status) => fail error.new(status, code: "refused")
+    :failed(status) => fail error.new(status, code: "failed")
     :panicked => panic("a bug")
     :over_cpu => loop {}
   }
@@ -21,7 +24,7 @@ fn end_with(ending: Ending) {
 // Returns false if the allowance turned the upload away.
 fn is_let_in(meter: Str, records: Records, ending: Ending = :saved) -> Bool {
   tasks.isolated(limits: tasks.Limits { cpu: :total(50ms) }, () => {
-    spend(meter, records, () => end_with(ending)) catch e { return e.reason != "too_many" }
+    spend(meter, records, () => end_with(ending)) catch e { return e.code != "too_many" }
     true
   }) catch tasks.StopReport(_) {
     true
@@ -44,7 +47,7 @@ test "an upload uses the allowance just if it may have been saved, however it en
       :upload(meter, records, ending) => {
         fits = records <= left[Int(meter)]
         expect is_let_in(meter.name, records, ending) == fits
-        if fits and ending is :saved | :maybe_saved { left[Int(meter)] -= records }
+        if fits and ending.may_have_saved() { left[Int(meter)] -= records }
       }
       :earn(records) => {
         _ = tasks.sleep(864ms * records)
@@ -56,11 +59,16 @@ test "an upload uses the allowance just if it may have been saved, however it en
   for meter in Meter.all { expect has_left(meter.name, left[Int(meter)]) }
 }
 
+test "an upload whose request is stopped gives its records back" {
+  sim.allow_panics(1)
+  expect is_let_in("m1", 1_000, each(:panicked, :over_cpu)) and has_left("m1", 100_000)
+}
+
 test "uploads that are being saved together can't overspend, and those that fail give it back" {
   statuses = simulate(only: [], () => tasks.map_index(3, _ => {
     spend("m1", 40_000, () => {
       _ = tasks.sleep(100ms)
-      end_with(:refused(507))
+      end_with(:failed(507))
       200
     }) catch e {
       Int(e.status)

@@ -207,7 +207,9 @@ test "uploads that a full disk refused leave the allowance for records that are 
     scenarios.set_disk_fault(:full)
     for _ in 0..150 { expect m1.post("/usage", body).status() == 507 }
 
+    // The store takes a second to find the room, as each 507's retry-after says.
     scenarios.set_disk_fault(:ok)
+    wait(1s)
     reply = m1.post("/usage", body)
     expect reply.status() == 200
     expect reply.body.count(`"outcome":"counted","billed_in":"2027-02"`) == 1_000
