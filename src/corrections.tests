@@ -145,6 +145,27 @@ test "a malformed request gets 400, and is no refusal of the meter's" {
   })
 }
 
+test "a meter's id that's impossible is refused as an unknown one is" {
+  with_m1_and_bea((_, bea) => {
+    meters = [copy "-x", "x".repeat(65), copy "m9"]
+    for meter in meters {
+      expect bea.post("/meters/{meter}/corrections", `{}`).status() == 400
+      expect correct(bea, meter, [fix("r1", 1, 5)]).status() == 404
+    }
+
+    kill()
+    move_clock_to("2027-05-10T00:00:00Z")
+    scenes.start_with("")
+    later = log_in("bea")
+    for meter in meters {
+      malformed = later.post("/meters/{meter}/corrections", `{}`)
+      for reply in [malformed, correct(later, meter, [fix("r1", 1, 5)])] {
+        expect reply.status() == 503 and reply.text_at("error") == "clock_in_doubt"
+      }
+    }
+  })
+}
+
 test "a meter can't make or read a correction" {
   with_m1_and_bea((m1, _) => {
     _ = upload(m1, [r1(100)])
