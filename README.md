@@ -200,6 +200,7 @@ Tested:
 - That an upload which saves nothing uses no allowance, and one that may have been saved does. Scenes have a full disk and a failing one, and generated uploads end with any error, a panic or the limit on CPU time.
 - That a period closes by itself at its cutoff, and that `CUTOFF_HOURS` is read into the calendar at each start, with a missing or blank one as no value. Generated starts, jumps of the clock and confirmations are compared with a plain model.
 - That while the clock is in doubt any batch gets 503 and uses no allowance, a correction or a change of customer gets 503, staff can do their other work, and the log says what to do.
+- That corrections and changes of customer get 503, then 400 and then 404, whatever the unknown meter's id.
 - That each batch which gets 400 or 413 is counted as malformed, within the limits above, and no other is, and an entry's time and reason.
 - That an acknowledged record, correction, change of customer or refusal survives a crash, a power loss or a bad disk, that uploads which race or are cut off count once, and that corrections which race apply once.
 

@@ -20,10 +20,13 @@ data Changed is Json { id: MeterId, customer: CustomerId }
 fn change(operator: Operator, request: Request, meter: Str, body: http.Later<Change>) -> Response {
   refuse_in_doubt(database.state().calendar, Clock.now())
   Change { customer } = body.read()
-  id = error.found(MeterId.of(meter))
   database.write(request, operator.caller, (state, tx) => {
     // `State.rules` goes by this role, and its proof can't see the handler's caller.
     if tx.role < access.operator_role { panic("the caller is an operator") }
+
+    // Doubt about the change's own time also comes ahead of an impossible meter.
+    refuse_in_doubt(state.calendar, tx.now)
+    id = error.found(MeterId.of(meter))
     move_meter(edit state, id, customer, tx.now)
     http.json_of(200, Changed { id, customer })
   })
