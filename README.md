@@ -91,7 +91,7 @@ These refusals aren't counted:
 - A 413 while the clock is in doubt.
 - Any other status, such as 401, 408, 415, 422, 429, 503 or 507, and a request that isn't valid HTTP, such as one with a broken `content-length` or chunk.
 
-A 401 doesn't say which meter got it, so look for those in `GET /meters`. A key's `last_used_at` is the server's time when it was last used, whatever the reply, or null if it never was. **A meter has missed a rotation if that stays null** for longer after `issued_at` than the meter goes between uploads, since using an old key doesn't change it.
+A 401 doesn't say which meter got it, so look for those in `GET /meters`. A key's `last_used_at` is the server's time when it was last used, whatever the reply, or null if it never was. Using an old key doesn't change it. So **if it stays null** for longer after `issued_at` than the meter goes between uploads, the meter has missed a rotation, or has gone silent.
 
 `last_used_at` may leave out the last five minutes' use, or any since the disk filled, and otherwise survives a restart. It never goes back, so a use while the server's clock was ahead hides later ones, until the clock passes that time or the key is rotated.
 
@@ -191,13 +191,13 @@ Tested:
 
 - That the routes for uploads, corrections, changes of customer and confirmations pass what was sent to the proved code, that a rejected request of corrections saves nothing, and that an open period's invoice is refused.
 - That a download finishes, has the adjustments of 0 too, and sends the lines that it read as CSV. The proof has its own copy of the route's loop over the pages. Tests use pages of one to three rows while records and corrections arrive, 3,003 meters of which 2,001 in a row have no line, 70,000 adjustments and 20,000 corrections.
-- What's in the replies, the explanations and the lists of conflicts and corrections, which are also read from indexes on disk. Generated histories compare outcomes, customers, balances, invoices, resends, corrections, conflicts and refusals with a plain model.
+- What's in the replies, the explanations and the lists of conflicts and corrections, which are also read from indexes on disk. Generated histories compare outcomes, customers, balances, invoices, resends, corrections, conflicts, what a conflict's `why` says is billed, and refusals with a plain model.
 - That only a listed conflict can be settled, and that it then leaves the list under every key, including a later one.
 - Who may use each route, which meter a key stands for, that an old key stops working, and that a change of customer leaves the meter's key and allowance alone.
 - That a key's last use is shown, whatever its upload's reply, and survives a crash or a power loss.
 - That the rest of the server tells a meter nothing about another's records either. A scene is run with and without them, and all that the meter is sent has to match.
 - That the allowance runs out, refills, and is each meter's own, whichever key it uses and among 120,000 meters.
-- That an upload which saves nothing uses no allowance, and one that may have been saved does. Scenes have a full disk and a failing one, and generated uploads end with any error, a panic or the limit on CPU time.
+- That an upload which saves nothing uses no allowance, and one that may have been saved does, unless a panic or a limit stopped it. Scenes have a full disk and a failing one, and generated uploads end with any error, a panic or the limit on CPU time.
 - That a period closes by itself at its cutoff, and that `CUTOFF_HOURS` is read into the calendar at each start, with a missing or blank one as no value. Generated starts, jumps of the clock and confirmations are compared with a plain model.
 - That while the clock is in doubt any batch gets 503 and uses no allowance, a correction or a change of customer gets 503, staff can do their other work, and the log says what to do.
 - That corrections and changes of customer get 503, then 400 and then 404, whatever the unknown meter's id.
