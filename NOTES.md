@@ -1,9 +1,5 @@
 # Notes
 
-## Open questions about the spec
-
-- Should a key's `last_used_at` go back when the server's clock is corrected? It doesn't, so after a jump ahead, a key that was used meanwhile shows that future time until it's rotated. A missed rotation still shows, since a new key starts at null.
-
 ## Rules that must always hold
 
 1. A record that my meter sends more than once counts exactly once, even if its key was rotated or its customer changed in between.
@@ -44,7 +40,7 @@
 - A `number` of 0 or less is a wrong number (409). A `settles` whose quantity no record could have is malformed (400).
 - An `idempotency-key` header is ignored on corrections, as on uploads, so a retry of one that was saved gets 409 `wrong_number`.
 - A correction that settles a conflict may give any quantity. Accepting a conflict that has another time leaves the record's time and period as they were.
-- Settling takes work for each key that sent the conflict. A request with too much of that, such as 1,000 conflicts that were each sent under 30 keys, gets 422 `over_cpu` and saves nothing. Send it in parts.
+- A request that's too much work gets 422 `over_cpu` and saves nothing. Settling takes work for each key that sent the conflict, so 1,000 conflicts that were each sent under 30 keys have to be settled in parts. An upload can get it too, as when it resends settled conflicts that came under hundreds of keys, and a retry may work.
 - Newest first, for corrections, is the reverse of the order in which they were saved, even within one request or if the clock was set back.
 - A period's invoice names the customer that each meter had at the cutoff. A change of customer from that instant on, by the server's clock when it's saved, is too late for it, even if nobody has downloaded it.
 - A change of customer is refused for the first of these that applies: the clock is in doubt (503), it's malformed (400), or its meter is unknown (404). The 503 comes even if it names the customer that the meter already has.

@@ -41,7 +41,7 @@ Closing is final, and the service can't know the true time. So the clock is *in 
 - If the clock is wrong, correct it, and all goes on without a restart. If `CUTOFF_HOURS` is, restart with the right value.
 - If both are right, an operator sends `POST /periods/close` with `{"through": "2027-04"}`, naming the latest period whose cutoff has passed. That closes every period through it, for good. Any other period gets 409 `wrong_period`, and asking when there's no doubt gets 409 `not_in_doubt`.
 
-This has two limits: a shorter jump can still close one period early, and the clock at the very first start is trusted.
+This has two limits. A shorter jump can still close one period early, and such jumps add up, since each can close one more. And the clock at the very first start is trusted.
 
 ## Routes
 
