@@ -12,7 +12,7 @@ fn set_up_customer(name: Str) -> Customer {
   _ = scenes.hire(olga, "{name}-clerk")
   clerk = scenes.log_in("{name}-clerk")
   meter = install(olga, "{name}-meter", name)
-  future = scenes.Usage { id: "{name}-c", at: "2031-01-01T00:00:00Z", quantity: 1 }
+  future = scenes.future("{name}-c")
   _ = upload(meter, [february("{name}-a"), february("{name}-a", 6), january("{name}-b"), future])
   _ = upload(meter, [february("{name}-a", 7)])
   fixes = [scenes.fix("{name}-b", 1, 2), scenes.settling(february("{name}-a", 7), 1, 7)]

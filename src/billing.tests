@@ -1,4 +1,5 @@
 import server/scenarios
+import ./samples { february_cutoff }
 import ./scenes { february, install, january, march, operator, pass_cutoff, upload, with_server }
 
 with scenarios
@@ -13,7 +14,7 @@ test "lifetime billed usage is the closed totals plus the pending adjustments" {
     expect olga.get("/meters/m1").json_at("balance")
       == `{"lifetime_billed":300,"closed_total":0,"pending_adjustments":300,"unbilled":21}`
 
-    pass_cutoff("2027-03-03T00:00:00Z")
+    pass_cutoff(february_cutoff)
     _ = upload(meter, [february("b", 20), february("d", 4000)])
     statement = olga.get("/meters/m1")
     expect statement.json_at("balance")

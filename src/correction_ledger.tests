@@ -1,15 +1,12 @@
 import ./ledger { Sender, SentRecord }
-import ./meter { Meter, Total }
-import ./samples { at, month }
+import ./meter { Total }
+import ./samples { at, february_cutoff, month, new_state, total }
 
 const in_time = "2027-03-02T23:59:59.999Z"
-const cutoff = "2027-03-03T00:00:00Z"
 
-// February is open until `cutoff`, and m1 has sent r1 of 100.
+// February is open, and m1 has sent r1 of 100.
 fn state_with_record(used_at: Str = "2027-02-20T00:00:00Z") -> State {
-  var state = State {}
-  state.calendar.set_grace(48h, at(in_time))
-  for id in ["m1", "m2"] { state.meters.insert(id, Meter { customer: "ann" }) }
+  var state = new_state()
   record = SentRecord { id: "r1", at: at(used_at), quantity: 100 }
   _ = ledger.receive(edit state, Sender { meter: "m1", key_id: "k1" }, [record], at(in_time))
   state
@@ -26,14 +23,10 @@ fn correct_r1(
   correct(edit state, occasion, [SentCorrection { record: "r1", number, quantity }])[0]
 }
 
-fn total(state: State, period: Str) -> Total? {
-  (try state.meters.get("m1")).totals.get(month(period))
-}
-
 test "a correction is late from the instant of the cutoff" {
   var state = state_with_record()
   expect correct_r1(edit state, 1, 40, in_time).billed_in == month("2027-02")
-  expect correct_r1(edit state, 2, 15, cutoff).billed_in == month("2027-03")
+  expect correct_r1(edit state, 2, 15, february_cutoff).billed_in == month("2027-03")
   expect total(state, "2027-02") == Total { usage: 40 }
   expect total(state, "2027-03") == Total { adjustments: -25, correction_lines: 1 }
 }
@@ -47,9 +40,12 @@ test "a pending adjustment is corrected by a line of its own" {
 
 test "a difference of 0 takes a number, and adds no total" {
   var state = state_with_record()
-  expect correct_r1(edit state, 1, 100, cutoff).difference == 0
+  expect correct_r1(edit state, 1, 100, february_cutoff).difference == 0
   expect total(state, "2027-03") is none
-  expect correct_r1(edit state, 1, 100, cutoff) fails Rejection { obstacle: :wrong_number, .. }
+  expect correct_r1(edit state, 1, 100, february_cutoff) fails Rejection {
+    obstacle: :wrong_number,
+    ..,
+  }
 }
 
 test "only the next number is taken, and only for the meter's own record" {

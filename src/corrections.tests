@@ -1,6 +1,7 @@
 import json
 import tasks
 import server/scenarios { Reply, TestClient, kill }
+import ./samples { february_cutoff, march_cutoff }
 import ./scenes {
   Fix, Usage, correct, fix, install, invoice, log_in, move_clock_to, operator, outcomes,
   pass_cutoff, r1, settling, upload, with_m1_and_bea,
@@ -8,8 +9,6 @@ import ./scenes {
 
 with scenarios
 
-const february_cutoff = "2027-03-03T00:00:00Z"
-const march_cutoff = "2027-04-03T00:00:00Z"
 const r1_trail = "/meters/m1/records/r1/corrections"
 
 // A line for each correction in a reply, with these fields.

@@ -1,14 +1,11 @@
 import server/scenarios { TestClient, kill, move_clock }
-import ./meter { Meter }
-import ./samples { at, month }
+import ./samples { at, february_cutoff, march_cutoff, month }
 import ./scenes {
   Usage, change_customer, correct, fix, install, invoice, move_clock_to, operator, outcomes,
   pass_cutoff, r1, upload, with_m1_and_bea,
 }
 
 with scenarios
-
-const february_cutoff = "2027-03-03T00:00:00Z"
 
 fn customer_of(meter: Str) -> Text { operator().get("/meters/{meter}").text_at("customer") }
 
@@ -150,7 +147,7 @@ test "every line of a closed invoice keeps its customer, however the meter moves
     }
 
     _ = correct(operator(), "m1", [fix("r1", 1, 90)])
-    march = lines_at("2027-04-03T00:00:00Z", "2027-03")
+    march = lines_at(march_cutoff, "2027-03")
     expect march == [
       "2027-03,usage,bob,m1,0,2027-03,,",
       "2027-03,correction,bob,m1,-10,2027-02,r1,2027-02-27T08:00:00.000Z",
@@ -165,9 +162,7 @@ test "every line of a closed invoice keeps its customer, however the meter moves
 }
 
 test "a change is too late from the instant of the cutoff, though the job hasn't run" {
-  var state = State {}
-  state.calendar.set_grace(48h, at("2027-03-01T00:00:00Z"))
-  state.meters.insert("m1", Meter { customer: "ann" })
+  var state = samples.new_state()
   move_meter(edit state, "m1", "bob", at(february_cutoff) - 1us)
   move_meter(edit state, "m1", "cy", at(february_cutoff))
 

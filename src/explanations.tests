@@ -1,4 +1,5 @@
 import server/scenarios { Reply, TestClient, power_loss, start, wait }
+import ./samples { february_cutoff, march_cutoff }
 import ./scenes {
   Usage, each_in_pages, february, install, january, move_clock_to, operator, r1, rotate, upload,
   with_m1_and_bea, with_server,
@@ -32,7 +33,7 @@ test "a deferred record says when its period closed, and where it went" {
   with_server(() => {
     olga = operator()
     meter = install(olga, "m1")
-    move_clock_to("2027-03-03T00:00:00Z")
+    move_clock_to(february_cutoff)
     _ = upload(meter, [february("a"), january("b")])
 
     closed_at = olga.get("/periods").text_at("periods.0.closed_at")
@@ -152,7 +153,7 @@ test "an id that's used again after a reset is shown as maybe separate usage, an
     told = bea.get("/meters/m1/records/r1")
     expect scenes.field_lines(told, "resends", ["settled", "standing_quantity"]) == ["true 140"]
 
-    scenes.pass_cutoff("2027-04-03T00:00:00Z")
+    scenes.pass_cutoff(march_cutoff)
     expect scenes.invoice(operator(), "2027-03")[1..] == [
       "2027-03,usage,ann,m1,0,2027-03,,",
       "2027-03,correction,ann,m1,40,2027-02,r1,2027-02-27T08:00:00.000Z",

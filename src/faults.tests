@@ -2,6 +2,7 @@
 import tasks
 import server/fakes
 import server/scenarios { TestClient, send_sigterm, start, wait }
+import ./samples { february_cutoff, march_cutoff }
 import ./scenes {
   february, install, invoice, january, operator, outcomes, rotate, upload, with_server,
 }
@@ -58,7 +59,7 @@ test "whatever fails around a cutoff, each record is on one invoice" {
       expect told.text_at("record.billed_in") == reply.text_at("results.0.billed_in")
     }
 
-    scenes.pass_cutoff("2027-04-03T00:00:00Z")
+    scenes.pass_cutoff(march_cutoff)
     expect invoiced(closed) + invoiced(invoice(operator(), "2027-03")) == 321
   })
 }
@@ -123,8 +124,7 @@ test "whatever fails, staff see each refusal that a meter was told of" {
   with_server(() => {
     olga = operator()
     meter = install(olga, "m1")
-    future = scenes.Usage { id: "a", at: "2031-01-01T00:00:00Z", quantity: 1 }
-    records = [future, february("b", -1), february("c", -1)]
+    records = [scenes.future("a"), february("b", -1), february("c", -1)]
     replies = simulate(() => tasks.map_index(3, i => upload(meter, [records[i]])))
 
     // These make sure that there's an entry. A refusal may be saved though its reply is lost.
@@ -162,7 +162,7 @@ test "whatever fails around a cutoff, a correction is kept once, and a resend do
     expect olga.get("/conflicts").int_at("conflicts.size") == 0
 
     scenes.pass_cutoff("2027-03-04T00:00:00Z")
-    scenes.pass_cutoff("2027-04-03T00:00:00Z")
+    scenes.pass_cutoff(march_cutoff)
     expect invoiced(invoice(operator(), "2027-02")) + invoiced(invoice(operator(), "2027-03"))
       == 302
   })
@@ -187,7 +187,7 @@ test "whatever fails, a change of customer that got 200 is kept, and a record co
     if replies[..2].any(reply => reply.end is :status(200)) { expect customers.has(owner) }
 
     _ = upload(meter, records)
-    scenes.pass_cutoff("2027-03-03T00:00:00Z")
+    scenes.pass_cutoff(february_cutoff)
     expect invoice(operator(), "2027-02")[1..] == [
       "2027-02,usage,{owner},m1,1,2027-02,,",
       "2027-02,adjustment,{owner},m1,20,2027-01,b,2027-01-20T00:00:00.000Z",
@@ -221,7 +221,7 @@ test "whatever fails, a change of customer at the cutoff never alters an invoice
     if replies[1].end is :status(200) { expect replies[1].body.contains(closed[1]) }
 
     expect scenes.change_customer(olga, "m1", "cy").status() == 200
-    scenes.pass_cutoff("2027-04-03T00:00:00Z")
+    scenes.pass_cutoff(march_cutoff)
     expect invoice(operator(), "2027-02") == closed
     expect invoice(operator(), "2027-03")[1..] == ["2027-03,usage,cy,m1,20,2027-03,,"]
   })

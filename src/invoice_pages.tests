@@ -2,7 +2,7 @@ import ./correction { Author }
 import ./correction_ledger { Occasion, SentCorrection }
 import ./ledger { Sender, SentRecord }
 import ./meter { Meter }
-import ./samples { at, month }
+import ./samples { at, february_cutoff, month }
 
 // In the order of their ids. One id begins another, and a capital sorts first.
 const meters: List<MeterId> = ["M", "m1", "m1-", "m10", "m2"]
@@ -49,7 +49,7 @@ fn closed_after(records: [Sent], corrections: [Sent] = []) -> State {
   for id in meters { state.meters.insert(id, Meter { customer: "of-{id}" }) }
   for sent in records { send(edit state, sent, "2027-03-01T00:00:00Z") }
   for sent in corrections { correct(edit state, sent, "2027-03-01T00:00:00Z") }
-  state.calendar.close_due(at("2027-03-03T00:00:00Z"))
+  state.calendar.close_due(at(february_cutoff))
   state
 }
 

@@ -1,4 +1,5 @@
 import server/scenarios { kill, start }
+import ./samples { february_cutoff, march_cutoff }
 import ./scenes {
   february, install, invoice, january, march, operator, pass_cutoff, upload, with_server,
 }
@@ -11,7 +12,7 @@ test "an invoice shows adjustments apart, and never changes" {
     (m1, m2) = (install(olga, "m1", "ann"), install(olga, "m2", "bo"))
     _ = upload(m2, [february("a", 1), february("b", 20), february("a", 1), march("c", 300)])
     _ = upload(m1, [february("a", 4), january("b", 50)])
-    pass_cutoff("2027-03-03T00:00:00Z")
+    pass_cutoff(february_cutoff)
     closed = invoice(olga, "2027-02")
     expect closed == [
       "period,kind,customer,meter,quantity,usage_period,record,used_at",
@@ -26,7 +27,7 @@ test "an invoice shows adjustments apart, and never changes" {
     start([])
     expect invoice(olga, "2027-02") == closed
 
-    pass_cutoff("2027-04-03T00:00:00Z")
+    pass_cutoff(march_cutoff)
     expect invoice(operator(), "2027-03")[1..] == [
       "2027-03,usage,bo,m2,300,2027-03,,",
       "2027-03,usage,bo,m3,0,2027-03,,",
@@ -44,7 +45,7 @@ test "only a period that this service has closed has an invoice" {
     expect olga.get("/periods/2027-01/invoice.csv").status() == 404
     expect olga.get("/periods/2027-13/invoice.csv").status() == 404
 
-    pass_cutoff("2027-03-03T00:00:00Z")
+    pass_cutoff(february_cutoff)
     empty = olga.get("/periods/2027-02/invoice.csv")
     expect empty.header("content-type") == "text/csv; charset=utf-8"
     expect empty.header("content-disposition").contains("invoice-2027-02.csv")
@@ -76,7 +77,7 @@ test "an invoice of many pages has each line once, past a long run of meters wit
       }
     }
 
-    pass_cutoff("2027-03-03T00:00:00Z")
+    pass_cutoff(february_cutoff)
     expect invoice(olga, "2027-02")[1..] == usage + adjustments
   })
 }

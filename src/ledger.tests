@@ -1,13 +1,5 @@
-import ./meter { Meter, Total }
-import ./samples { at, month }
-
-// A ledger that has two meters, and February open until the end of March 2.
-fn new_state() -> State {
-  var state = State {}
-  state.calendar.set_grace(48h, at("2027-02-10T00:00:00Z"))
-  for id in ["m1", "m2"] { state.meters.insert(id, Meter { customer: "ann" }) }
-  state
-}
+import ./meter { Total }
+import ./samples { at, february_cutoff, month, new_state, total }
 
 fn send(
   edit state: State,
@@ -22,18 +14,13 @@ fn send(
   receive(edit state, Sender { meter, key_id }, batch, at(now))[0]
 }
 
-fn total(state: State, period: Str) -> Total? {
-  (try state.meters.get("m1")).totals.get(month(period))
-}
-
 const february = "2027-02-20T00:00:00Z"
-const cutoff = "2027-03-03T00:00:00Z"
 
 test "a resend counts once, under any key and after the cutoff" {
   var state = new_state()
   expect send(edit state, "r1", february, february) == :counted(month("2027-02"))
   expect send(edit state, "r1", february, february, key_id: "k2") == :merged
-  expect send(edit state, "r1", "2027-02-20T01:00:00+01:00", cutoff) == :merged
+  expect send(edit state, "r1", "2027-02-20T01:00:00+01:00", february_cutoff) == :merged
   expect total(state, "2027-02") == Total { usage: 5 } and total(state, "2027-03") is none
 }
 
@@ -41,7 +28,7 @@ test "an id that comes again with another reading changes nothing" {
   var state = new_state()
   _ = send(edit state, "r1", february, february)
   expect send(edit state, "r1", february, february, quantity: 6) == :conflict
-  expect send(edit state, "r1", cutoff, cutoff) == :conflict
+  expect send(edit state, "r1", february_cutoff, february_cutoff) == :conflict
   expect total(state, "2027-02") == Total { usage: 5 } and total(state, "2027-03") is none
 }
 
@@ -54,14 +41,15 @@ test "two meters may use the same id" {
 test "a record is late from the instant of the cutoff" {
   var state = new_state()
   expect send(edit state, "r1", february, "2027-03-02T23:59:59.999Z") == :counted(month("2027-02"))
-  expect send(edit state, "r2", february, cutoff, quantity: 7) == :deferred(month("2027-03"))
+  expect send(edit state, "r2", february, february_cutoff, quantity: 7)
+    == :deferred(month("2027-03"))
   expect total(state, "2027-02") == Total { usage: 5 }
   expect total(state, "2027-03") == Total { adjustments: 7 }
 }
 
 test "while two periods are open, an adjustment lands in the earlier" {
   var state = new_state()
-  state.calendar.close_due(at(cutoff))
+  state.calendar.close_due(at(february_cutoff))
   now = "2027-05-02T00:00:00Z"
   expect send(edit state, "r1", february, now) == :deferred(month("2027-04"))
   expect send(edit state, "r2", "0000-01-01T00:00:00Z", now) == :deferred(month("2027-04"))

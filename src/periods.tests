@@ -1,7 +1,8 @@
 import tasks
 import server/scenarios { checkpoint, kill, move_clock, start, wait }
+import ./samples { february_cutoff, march_cutoff }
 import ./scenes {
-  Usage, close_through, install, move_clock_to, operator, start_with, upload, with_new_data,
+  Usage, close_through, install, move_clock_to, operator, r1, start_with, upload, with_new_data,
   with_server,
 }
 
@@ -77,7 +78,6 @@ test "a clock that jumps years ahead closes nothing, and billing goes on when it
   with_new_data(() => {
     start_with("")
     meter = install(operator(), "m1")
-    r1 = Usage { id: "r1", at: "2027-02-27T00:00:00Z", quantity: 5 }
     move_clock_to("2037-03-10T00:00:00Z")
     for is_restarted in [false, true] {
       if is_restarted {
@@ -91,7 +91,7 @@ test "a clock that jumps years ahead closes nothing, and billing goes on when it
       expect olga.get("/periods").json_at("clock_in_doubt") == "true"
       expect olga.get("/periods/2027-02/invoice.csv").status() == 409
 
-      refused = upload(meter, [r1])
+      refused = upload(meter, [r1(5)])
       expect refused.status() == 503 and refused.text_at("error") == "clock_in_doubt"
       expect olga.get("/meters/m1/records/r1").status() == 404
     }
@@ -99,16 +99,16 @@ test "a clock that jumps years ahead closes nothing, and billing goes on when it
     move_clock_to("2027-03-02T00:00:00Z")
     olga = operator()
     expect olga.get("/periods").json_at("clock_in_doubt") == "false"
-    expect upload(meter, [r1]).json_at("results.0")
+    expect upload(meter, [r1(5)]).json_at("results.0")
       == `{"id":"r1","outcome":"counted","billed_in":"2027-02"}`
 
-    scenes.pass_cutoff("2027-03-03T00:00:00Z")
+    scenes.pass_cutoff(february_cutoff)
     expect scenes.invoice(olga, "2027-02")[1..] == ["2027-02,usage,ann,m1,5,2027-02,,"]
   })
 }
 
 test "after an outage, one period closes by itself and two don't" {
-  (back_at, is_in_doubt) = each(("2027-04-02T23:00:00Z", false), ("2027-04-03T00:00:00Z", true))
+  (back_at, is_in_doubt) = each(("2027-04-02T23:00:00Z", false), (march_cutoff, true))
   with_new_data(() => {
     start_with("")
     kill()
@@ -199,7 +199,7 @@ test "staff can work while the clock is in doubt, and their work stands when it 
   with_server(() => {
     first_key = install(operator(), "m1")
     _ = upload(first_key, [scenes.february("r1", 5)])
-    scenes.pass_cutoff("2027-03-03T00:00:00Z")
+    scenes.pass_cutoff(february_cutoff)
     closed = scenes.invoice(operator(), "2027-02")
 
     scenes.pass_cutoff("2037-03-10T00:00:00Z")

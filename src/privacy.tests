@@ -1,7 +1,8 @@
 // The proof stops at `uploads.save`. These tests compare all that the whole server sends.
 import server/scenarios { anonymous }
 import server/two_worlds
-import ./scenes { Usage, february, install, january, march, operator, upload, with_server }
+import ./samples { february_cutoff }
+import ./scenes { february, future, install, january, march, operator, upload, with_server }
 
 with scenarios
 
@@ -18,13 +19,12 @@ test "a meter can't tell what another meter has sent" {
     })
 
     // These share an id, a whole reading or nothing with the other meter's records.
-    future = Usage { id: "d", at: "2031-01-01T00:00:00Z", quantity: 1 }
     for record in [
       february("a"),
       february("a", 6),
       february("b"),
       march("c"),
-      future,
+      future("d"),
       january("e"),
     ] {
       expect upload(mine, [record]).status() == 200
@@ -34,7 +34,7 @@ test "a meter can't tell what another meter has sent" {
       expect scenes.close_through(outsider, "2027-02").status() == 401
     }
 
-    scenes.pass_cutoff("2027-03-03T00:00:00Z")
+    scenes.pass_cutoff(february_cutoff)
     expect upload(mine, [february("d"), february("b")]).status() == 200
     expect upload(mine, [february("b", -1)]).status() == 400
   })

@@ -1,12 +1,11 @@
 import server/scenarios { kill }
 import ./scenes {
-  Usage, february, install, move_clock_to, operator, outcomes, refusal_lines, start_with, upload,
-  with_new_data, with_server,
+  Usage, february, install, move_clock_to, operator, outcomes, r1, refusal_lines, start_with,
+  upload, with_new_data, with_server,
 }
 
 with scenarios
 
-fn r1() -> Usage { Usage { id: "r1", at: "2027-02-27T00:00:00Z", quantity: 5 } }
 fn r2() -> Usage { Usage { id: "r2", at: "2027-03-04T00:00:00Z", quantity: 7 } }
 
 test "staff see each sending of a record that's too early, and it changes no bill" {
@@ -15,10 +14,10 @@ test "staff see each sending of a record that's too early, and it changes no bil
     olga = operator()
     _ = scenes.hire(olga, "bea")
     (m1, m2) = (install(olga, "m1", "ann"), install(olga, "m2", "bo"))
-    expect outcomes(upload(m1, [r1(), r2()])) == ["counted", "too_early"]
+    expect outcomes(upload(m1, [r1(5), r2()])) == ["counted", "too_early"]
     move_clock_to("2027-03-02T00:00:00Z")
-    expect outcomes(upload(m1, [r2(), r1(), r2()])) == ["too_early", "merged", "too_early"]
-    expect outcomes(upload(m2, [r1()])) == ["counted"]
+    expect outcomes(upload(m1, [r2(), r1(5), r2()])) == ["too_early", "merged", "too_early"]
+    expect outcomes(upload(m2, [r1(5)])) == ["counted"]
 
     kill()
     start_with("")
@@ -36,10 +35,10 @@ test "a malformed batch is the latest refusal, and the entry outlasts a restart 
     start_with("")
     olga = operator()
     (m1, m2) = (install(olga, "m1", "ann"), install(olga, "m2", "bo"))
-    for _ in 0..2 { expect upload(m1, [r1(), r2()]).status() == 200 }
+    for _ in 0..2 { expect upload(m1, [r1(5), r2()]).status() == 200 }
     move_clock_to("2027-03-02T00:00:00Z")
     expect upload(m1, [february("r3", -1), february("r4"), r2()]).status() == 400
-    expect upload(m2, [r1()]).status() == 200
+    expect upload(m2, [r1(5)]).status() == 200
 
     kill()
     start_with("")
@@ -61,7 +60,7 @@ test "malformed batches under working keys are listed in pages, in order of mete
     (m3, m2, m1) = (install(olga, "m3"), install(olga, "m2", "bo"), install(olga, "m1"))
     _ = olga.delete("/meters/m3/key")
     expect m2.post("/usage", "this isn't JSON").status() == 400
-    expect upload(m1, List.filled(1_001, r1())).status() == 400
+    expect upload(m1, List.filled(1_001, r1(5))).status() == 400
     expect upload(m3, [february("r1", -1)]).status() == 401
 
     first = olga.get("/refusals?limit=1")
@@ -113,7 +112,7 @@ test "an upload is counted as malformed just if it gets 400, with the start of i
   set_time_limit(5m)
   with_server(() => {
     olga = operator()
-    good = scenes.batch([r1()])
+    good = scenes.batch([r1(5)])
     (head, tail) =
       (good.first_bytes(damage.at), good.last_bytes(good.size - damage.at - damage.cut))
     reply = install(olga, "m1").post("/usage", "{head}{damage.put}{tail}")
@@ -147,8 +146,8 @@ test "a refused upload of any size changes no bill, and is counted if README.md 
     var meter = install(operator(), "m1")
     if contents is :compressed { meter = meter.with_header("content-encoding", "gzip") }
     var body: List<u8> = match contents {
-      :good => scenes.batch([r1()]).into_bytes()
-      :bad_record => scenes.batch([r1(), february("r3", -1)]).into_bytes()
+      :good => scenes.batch([r1(5)]).into_bytes()
+      :bad_record => scenes.batch([r1(5), february("r3", -1)]).into_bytes()
       :not_json => ['x']
       :compressed => [0x1f, 0x8b, 8]  // how gzip begins
     }

@@ -93,6 +93,9 @@ pub fn march(id: Str, quantity: Int = 5) -> Usage {
   Usage { id, at: "2027-03-01T00:00:00Z", quantity }
 }
 
+// This is too early in any scene whose clock is right.
+pub fn future(id: Str) -> Usage { Usage { id, at: "2031-01-01T00:00:00Z", quantity: 1 } }
+
 pub fn r1(quantity: Int) -> Usage { Usage { id: "r1", at: "2027-02-27T08:00:00Z", quantity } }
 
 pub fn batch(records: [Usage]) -> Text { "\{\"records\":{json.encode(records)}}" }

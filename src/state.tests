@@ -3,7 +3,7 @@
 import ./correction { Author }
 import ./meter { FormerCustomer }
 import ./record { Reading, Standing }
-import ./samples { at, month }
+import ./samples { at, march_cutoff, month }
 
 fn now() -> Moment { at("2027-03-10T00:00:00Z") }
 
@@ -92,12 +92,12 @@ fn broken_rule(
 test "periods close in order, at their cutoffs" {
   expect broken_rule(state => state.calendar = Calendar.new())
     == "a closed period never opens again"
-  expect broken_rule(state => state.calendar.close_due(at("2027-04-03T00:00:00Z")))
+  expect broken_rule(state => state.calendar.close_due(at(march_cutoff)))
     == "no period closes before its cutoff"
 }
 
 test "with two periods due, only an operator closes either" {
-  (april, may) = (at("2027-04-03T00:00:00Z"), at("2027-05-03T00:00:00Z"))
+  (april, may) = (at(march_cutoff), at("2027-05-03T00:00:00Z"))
   rule = "only an operator closes two periods at once"
   role = each(0, access.billing_role)
   expect broken_rule(state => state.calendar.close_due(april), may, role: role) == rule
@@ -127,7 +127,7 @@ test "only the server's settings change the grace time" {
 }
 
 test "a period's row says when it really closed" {
-  cutoff = at("2027-04-03T00:00:00Z")
+  cutoff = at(march_cutoff)
   expect broken_rule(state => state.calendar.close_due(cutoff), cutoff) is none
   expect broken_rule(state => state.calendar.close_due(cutoff), cutoff + 1h)
     == "each period keeps a true row in the list"
@@ -165,7 +165,7 @@ test "not even an operator can move a closed period, or hold back an open one" {
   former = FormerCustomer { customer: "bo", until: month("2027-03") }
   expect broken_by_editing_m1(it => it.former_customers.push(former)) == rule
 
-  cutoff = at("2027-04-03T00:00:00Z")
+  cutoff = at(march_cutoff)
   expect broken_by_editing_m1(it => it.move_to("bo", month("2027-03")), cutoff) == rule
 }
 
@@ -265,7 +265,7 @@ test "a correction has only one place" {
   misplaced = Correction { ..new_correction(2), billed_in: month(each("2027-02", "2027-04")) }
   expect broken_by_bea(state => correct(edit state, 2, misplaced)) == rule
 
-  cutoff = at("2027-04-03T00:00:00Z")
+  cutoff = at(march_cutoff)
   expect broken_by_bea(state => correct(edit state, 2, new_correction(2)), cutoff) == rule
 }
 

@@ -1,13 +1,14 @@
 import tasks
 import server/scenarios { TestClient, anonymous, move_clock, wait }
-import ./scenes { Usage, february, install, january, operator, outcomes, rotate, with_server }
+import ./scenes {
+  Usage, february, future, install, january, operator, outcomes, rotate, with_server,
+}
 
 with scenarios
 
 test "each record in a batch gets its own outcome" {
   with_server(() => {
-    future = Usage { id: "c", at: "2031-01-01T00:00:00Z", quantity: 1 }
-    records = [february("a"), january("b"), february("a"), february("a", 6), future]
+    records = [february("a"), january("b"), february("a"), february("a", 6), future("c")]
     expect scenes.upload(install(operator(), "m1"), records).json_at("results")
       == "["
         + [
@@ -154,8 +155,7 @@ test "when copies of a record arrive together, one is counted" {
 
 // Sends this many records, and returns the status. They're from the future, so none is stored.
 fn spend(meter: TestClient, count: Int) -> Int {
-  future = Usage { id: "a", at: "2031-01-01T00:00:00Z", quantity: 1 }
-  scenes.upload(meter, List.filled(count, future)).status()
+  scenes.upload(meter, List.filled(count, future("a"))).status()
 }
 
 test "each meter has its own allowance, which refills" {
