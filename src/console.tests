@@ -64,7 +64,7 @@ test "a key's last use outlasts a crash, and shows a meter that missed a rotatio
 
     before = last_use(bea)
     kill()
-    scenes.start_with("")
+    scenes.start_again()
     expect last_use(bea) == before
 
     _ = scenes.rotate(operator(), "m1")
@@ -99,7 +99,7 @@ test "an upload is a use of its key whatever the reply, and is safe after five m
 
     wait(5m)
     scenarios.power_loss()
-    scenes.start_with("")
+    scenes.start_again()
     expect was_last_used_in(operator(), minute)
   })
 }

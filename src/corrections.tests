@@ -152,9 +152,7 @@ test "a meter's id that's impossible is refused as an unknown one is" {
       expect correct(bea, meter, [fix("r1", 1, 5)]).status() == 404
     }
 
-    kill()
-    move_clock_to("2027-05-10T00:00:00Z")
-    scenes.start_with("")
+    scenes.go_down_until_may_10()
     later = log_in("bea")
     for meter in meters {
       malformed = later.post("/meters/{meter}/corrections", `{}`)
@@ -202,9 +200,7 @@ test "a correction at the cutoff is late, and waits while the clock is in doubt"
     expect listed(correct(bea, "m1", [fix("r1", 1, 90)])) == ["-10 2027-03"]
     expect invoice(bea, "2027-02")[1..] == ["2027-02,usage,ann,m1,100,2027-02,,"]
 
-    kill()
-    move_clock_to("2027-05-10T00:00:00Z")
-    scenes.start_with("")
+    scenes.go_down_until_may_10()
     bea = log_in("bea")
     for (meter, quantity) in [("m1", 80), ("m1", -1), ("m9", 80)] {
       reply = correct(bea, meter, [fix("r1", 2, quantity)])
@@ -231,7 +227,7 @@ test "a full request outlasts its author and a crash" {
     beas_id = olga.get("/staff").text_at("staff.1.id")
     expect olga.delete("/staff/{beas_id}").status() == 204
     scenarios.power_loss()
-    scenes.start_with("")
+    scenes.start_again()
     page = json.parse(olga.get("/corrections?limit=1000").body)
     expect page.at("corrections").items().map(it => "{it.at("record").text()} {it.at("by").text()}")
       == ids.reversed().map(id => "{id} bea")

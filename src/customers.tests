@@ -1,4 +1,4 @@
-import server/scenarios { TestClient, kill, move_clock }
+import server/scenarios { TestClient, kill }
 import ./samples { at, february_cutoff, march_cutoff, month }
 import ./scenes {
   Usage, change_customer, correct, fix, install, invoice, move_clock_to, operator, outcomes,
@@ -56,7 +56,7 @@ test "the last of several changes outlasts a crash, and moves no other meter" {
     }
 
     kill()
-    scenes.start_with("")
+    scenes.start_again()
     expect customer_of("m1") == "cy" and customer_of("m2") == "ann"
     expect lines_at(february_cutoff, "2027-02")
       == ["2027-02,usage,cy,m1,100,2027-02,,", "2027-02,usage,ann,m2,7,2027-02,,"]
@@ -99,9 +99,7 @@ fn is_in_doubt(by: TestClient, meter: Str, customer: Str) -> Bool {
 
 test "no meter moves until the clock's doubt has ended" {
   with_m1_and_bea((m1, _) => {
-    kill()
-    move_clock_to("2027-05-10T00:00:00Z")
-    scenes.start_with("")
+    scenes.go_down_until_may_10()
     olga = operator()
     for meter in ["m1", "m9", "-1"] {
       for customer in ["bob", "ann", ""] { expect is_in_doubt(olga, meter, customer) }
@@ -121,11 +119,7 @@ test "no meter moves until the clock's doubt has ended" {
 
 test "a change is refused if the clock jumps while it waits for its turn" {
   with_m1_and_bea((_, _) => {
-    // A change's time stands still through a short step back from the login's, so this passes the
-    // route's first look at the clock.
-    move_clock_to("2027-04-03T00:00:10Z")
-    olga = operator()
-    move_clock(-30s)
+    olga = scenes.set_clock(:just_jumped)
     expect olga.get("/periods").json_at("clock_in_doubt") == "false"
     expect is_in_doubt(olga, "m1", "bob") and customer_of("m1") == "ann"
   })
@@ -155,7 +149,7 @@ test "every line of a closed invoice keeps its customer, however the meter moves
 
     expect change_customer(operator(), "m1", "ann").status() == 200
     kill()
-    scenes.start_with("")
+    scenes.start_again()
     olga = operator()
     expect invoice(olga, "2027-02")[1..] == february and invoice(olga, "2027-03")[1..] == march
   })

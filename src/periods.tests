@@ -2,8 +2,8 @@ import tasks
 import server/scenarios { checkpoint, kill, move_clock, start, wait }
 import ./samples { february_cutoff, march_cutoff }
 import ./scenes {
-  Usage, close_through, install, move_clock_to, operator, r1, start_with, upload, with_new_data,
-  with_server,
+  Usage, before_first_start, close_through, install, move_clock_to, operator, r1, start_with,
+  upload, with_server,
 }
 
 with scenarios
@@ -54,7 +54,7 @@ test "a longer CUTOFF_HOURS keeps a period open whose cutoff passed while the se
 }
 
 test "a start with CUTOFF_HOURS missing or blank keeps the saved value" {
-  with_new_data(() => {
+  before_first_start(() => {
     start_with("CUTOFF_HOURS=240")
     meter = install(operator(), "m1")
     kill()
@@ -75,14 +75,13 @@ test "a start with CUTOFF_HOURS missing or blank keeps the saved value" {
 }
 
 test "a clock that jumps years ahead closes nothing, and billing goes on when it comes back" {
-  with_new_data(() => {
-    start_with("")
+  with_server(() => {
     meter = install(operator(), "m1")
     move_clock_to("2037-03-10T00:00:00Z")
     for is_restarted in [false, true] {
       if is_restarted {
         kill()
-        start_with("")
+        scenes.start_again()
       }
 
       wait(5m)
@@ -109,7 +108,7 @@ test "a clock that jumps years ahead closes nothing, and billing goes on when it
 
 test "after an outage, one period closes by itself and two don't" {
   (back_at, is_in_doubt) = each(("2027-04-02T23:00:00Z", false), (march_cutoff, true))
-  with_new_data(() => {
+  before_first_start(() => {
     start_with("")
     kill()
     move_clock_to(back_at)
@@ -127,7 +126,7 @@ test "after an outage, one period closes by itself and two don't" {
 }
 
 test "a lower CUTOFF_HOURS that puts the clock in doubt closes nothing, and can be taken back" {
-  with_new_data(() => {
+  before_first_start(() => {
     start_with("CUTOFF_HOURS=240")
     kill()
     move_clock_to("2027-04-05T00:00:00Z")  // By the old value, only February is due.
@@ -144,15 +143,12 @@ test "a lower CUTOFF_HOURS that puts the clock in doubt closes nothing, and can 
 }
 
 test "an operator ends a doubt by naming the latest period that's due" {
-  with_new_data(() => {
-    start_with("")
+  with_server(() => {
     meter = install(operator(), "m1")
     _ = scenes.hire(operator(), "bea")
     _ = upload(meter, [scenes.february("r1", 5)])
-    kill()
-    move_clock_to("2027-05-10T00:00:00Z")
     since = checkpoint()
-    start_with("")
+    scenes.go_down_until_may_10()
     olga = operator()
     for period in ["2027-01", "2027-02", "2027-03", "2027-05", "9999-12"] {
       expect close_through(olga, period).status() == 409

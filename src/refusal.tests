@@ -1,7 +1,7 @@
 import server/scenarios { kill }
 import ./scenes {
-  Usage, february, install, move_clock_to, operator, outcomes, r1, refusal_lines, start_with,
-  upload, with_new_data, with_server,
+  Usage, february, install, move_clock_to, operator, outcomes, r1, refusal_lines, start_again,
+  upload, with_server,
 }
 
 with scenarios
@@ -9,8 +9,7 @@ with scenarios
 fn r2() -> Usage { Usage { id: "r2", at: "2027-03-04T00:00:00Z", quantity: 7 } }
 
 test "staff see each sending of a record that's too early, and it changes no bill" {
-  with_new_data(() => {
-    start_with("")
+  with_server(() => {
     olga = operator()
     _ = scenes.hire(olga, "bea")
     (m1, m2) = (install(olga, "m1", "ann"), install(olga, "m2", "bo"))
@@ -20,7 +19,7 @@ test "staff see each sending of a record that's too early, and it changes no bil
     expect outcomes(upload(m2, [r1(5)])) == ["counted"]
 
     kill()
-    start_with("")
+    start_again()
     seen = scenes.log_in("bea").get("/refusals")
     expect refusal_lines(seen) == ["m1 ann 3 0"] and seen.json_at("next") == "null"
     expect seen.text_at("refusals.0.last_at").starts_with("2027-03-02T00:00:00")
@@ -31,8 +30,7 @@ test "staff see each sending of a record that's too early, and it changes no bil
 }
 
 test "a malformed batch is the latest refusal, and the entry outlasts a restart and a resend" {
-  with_new_data(() => {
-    start_with("")
+  with_server(() => {
     olga = operator()
     (m1, m2) = (install(olga, "m1", "ann"), install(olga, "m2", "bo"))
     for _ in 0..2 { expect upload(m1, [r1(5), r2()]).status() == 200 }
@@ -41,7 +39,7 @@ test "a malformed batch is the latest refusal, and the entry outlasts a restart 
     expect upload(m2, [r1(5)]).status() == 200
 
     kill()
-    start_with("")
+    start_again()
     seen = olga.get("/refusals")
     expect refusal_lines(seen) == ["m1 ann 2 1"]
     expect seen.text_at("refusals.0.last_reason") == "records[0].quantity: must be 0 to 1000000000"
@@ -73,8 +71,7 @@ test "malformed batches under working keys are listed in pages, in order of mete
 
 test "an upload that's too large is counted under a working key, unless the clock is in doubt" {
   set_time_limit(5m)
-  with_new_data(() => {
-    start_with("")
+  with_server(() => {
     olga = operator()
     (m1, m2) = (install(olga, "m1"), install(olga, "m2"))
     _ = olga.delete("/meters/m2/key")
@@ -88,15 +85,13 @@ test "an upload that's too large is counted under a working key, unless the cloc
     expect m2.post("/usage", backlog).status() == 401
 
     kill()
-    start_with("")
+    start_again()
     seen = olga.get("/refusals")
     expect refusal_lines(seen) == ["m1 ann 0 2"]
     expect seen.text_at("refusals.0.last_reason").contains("too large")
     expect olga.get("/meters/m1/records").int_at("records.size") == 0
 
-    kill()
-    move_clock_to("2027-05-10T00:00:00Z")
-    start_with("")
+    scenes.go_down_until_may_10()
     expect m1.post("/usage", backlog).status() == 413
     expect operator().get("/refusals").body == seen.body
   })

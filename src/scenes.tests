@@ -1,16 +1,29 @@
 // Helpers for tests that run the real server on a simulated network, disk and clock. Each scene
-// starts just after 09:00 UTC on 2027-03-01.
+// begins with new data, at midnight UTC on 2027-03-01.
 import json { Json }
-import server/scenarios { Reply, TestClient, anonymous, as_user, checkpoint, move_clock, wait }
+import server/scenarios {
+  Reply, TestClient, anonymous, as_user, checkpoint, kill, move_clock, start, wait,
+}
 import ./main
 import ./samples
 
 const settings: [Str] = ["OPERATOR_NAME=olga", "OPERATOR_PASSWORD=olga password", "PORT=8090"]
 
-pub fn with_server(scene: fn()) { scenarios.run(main.main, settings: settings, scene) }
+pub fn with_server(scene: fn()) {
+  before_first_start(() => {
+    start([])
+    scene()
+  })
+}
 
-// This scene starts at midnight instead, and the server hasn't run until it calls `start_with`.
-pub fn with_new_data(scene: fn()) {
+// `start` can return while the server is still checking a large store.
+pub fn start_again() {
+  start([])
+  expect scenarios.becomes_true(10s, () => anonymous().get("/healthz").end is :status(200))
+}
+
+// This is for a scene that chooses each start's setting, and makes every start by `start_with`.
+pub fn before_first_start(scene: fn()) {
   scenarios.run(main.main, autostart: false, settings: settings, () => {
     move_clock_to("2027-03-01T00:00:00Z")
     scene()
@@ -18,7 +31,7 @@ pub fn with_new_data(scene: fn()) {
 }
 
 // Starts the server with a setting such as "CUTOFF_HOURS=12", or with "" for none. Unlike one
-// that's given to `scenarios.start`, it's forgotten at the next start.
+// that's given to `start`, it's forgotten at the next start.
 pub fn start_with(setting: Str) {
   server = scenarios.start_command(setting)
   expect scenarios.becomes_true(10s, () => server.stdout().contains("ready"))
@@ -59,11 +72,9 @@ pub fn install(by: TestClient, meter: Str, customer: Str = "ann") -> TestClient 
   with_key(meter, by.post("/meters/{meter}/key", ""))
 }
 
-// Begins at midnight on 2027-03-01, and gives the scene ann's meter m1, and bea of the billing
-// staff.
+// Gives the scene ann's meter m1, and bea of the billing staff.
 pub fn with_m1_and_bea(scene: fn(TestClient, TestClient)) {
-  with_new_data(() => {
-    start_with("")
+  with_server(() => {
     olga = operator()
     _ = hire(olga, "bea")
     scene(install(olga, "m1"), log_in("bea"))
@@ -125,6 +136,13 @@ pub fn correct(by: TestClient, meter: Str, fixes: [Fix], reason: Str = "spike") 
 pub fn pass_cutoff(cutoff: Str) {
   move_clock_to(cutoff)
   wait(3s)
+}
+
+// The server comes back with February, March and April all due, so the clock is in doubt.
+pub fn go_down_until_may_10() {
+  kill()
+  move_clock_to("2027-05-10T00:00:00Z")
+  start_again()
 }
 
 // With `just_jumped`, a route's first look at the clock finds no doubt, and its change then does.

@@ -3,7 +3,9 @@
 import time { YearMonth }
 import server/scenarios { Reply, kill }
 import ./samples { at, month }
-import ./scenes { close_through, move_clock_to, operator, pass_cutoff, start_with, with_new_data }
+import ./scenes {
+  before_first_start, close_through, move_clock_to, operator, pass_cutoff, start_with,
+}
 
 table Setting | text: Str          | hours: Int? {
   missing     | ""                 | none
@@ -91,7 +93,7 @@ fn compare(model: Model, list: Reply) {
 
 test "periods close as a plain model says" (first: Setting, steps: Steps) with scenarios {
   set_time_limit(5m)
-  with_new_data(() => {
+  before_first_start(() => {
     var model = Model.new(first)
     start_with(first.text)
     compare(model, operator().get("/periods"))

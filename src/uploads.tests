@@ -218,7 +218,7 @@ test "uploads that a full disk refused leave the allowance for records that are 
 
     // A restart resets the allowance.
     scenarios.kill()
-    scenes.start_with("")
+    scenes.start_again()
     expect m1.post("/usage", body).status() == 200
   })
 }
@@ -244,13 +244,10 @@ test "while the clock is in doubt, any batch gets 503, and uses no allowance" {
   with_server(() => {
     meter = install(operator(), "m1")
     for _ in 0..99 { expect spend(meter, 1_000) == 200 }
-    scenes.move_clock_to("2027-04-03T00:00:10Z")
+    _ = scenes.set_clock(:in_doubt)
     for count in [1_000, 1_000, 0, 1_001] { expect spend(meter, count) == 503 }
 
-    // A change's time stands still through a short step back from the login's. So these pass the
-    // route's first look at the clock, as they would if it jumped just after that.
-    olga = operator()
-    move_clock(-30s)
+    olga = scenes.set_clock(:just_jumped)
     expect olga.get("/periods").json_at("clock_in_doubt") == "false"
     for count in [1_000, 1_000, 1_001] { expect spend(meter, count) == 503 }
 
