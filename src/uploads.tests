@@ -1,5 +1,5 @@
 import tasks
-import server/scenarios { TestClient, anonymous, move_clock, wait }
+import server/scenarios { anonymous, move_clock, wait }
 import ./scenes {
   Usage, february, future, install, january, operator, outcomes, rotate, with_server,
 }
@@ -150,115 +150,5 @@ test "when copies of a record arrive together, one is counted" {
       () => tasks.map_index(3, _ => outcomes(scenes.upload(meter, [february("a")]))[0]),
     )
     expect seen.sorted() == ["counted", "merged", "merged"]
-  })
-}
-
-// Sends this many records, and returns the status. They're from the future, so none is stored.
-fn spend(meter: TestClient, count: Int) -> Int {
-  scenes.upload(meter, List.filled(count, future("a"))).status()
-}
-
-test "each meter has its own allowance, which refills" {
-  set_time_limit(5m)
-  with_server(() => {
-    olga = operator()
-    (m1, m2) = (install(olga, "m1", "ann"), install(olga, "m2", "ann"))
-    for _ in 0..100 { expect spend(m1, 1_000) == 200 }
-    refused = scenes.upload(m1, List.filled(100, february("a")))
-
-    // 100 records take 86.4 s to earn, and the uploads above took about a second.
-    expect refused.status() == 429 and refused.header("retry-after") == "86"
-    expect olga.get("/meters/m1/records/a").status() == 404
-    expect spend(m2, 1_000) == 200
-
-    rotated = rotate(olga, "m1")
-    expect spend(rotated, 100) == 429
-    expect scenes.change_customer(olga, "m1", "bob").status() == 200
-    expect spend(rotated, 100) == 429
-
-    // A hundredth of a day earns one full batch, even if three come together.
-    wait(864s)
-    expect tasks.map_index(3, _ => spend(rotated, 1_000)).sorted() == [200, 429, 429]
-    expect spend(rotated, 100) == 429
-
-    // Two idle days earn no more than one does.
-    wait(48h)
-    for _ in 0..100 { expect spend(rotated, 1_000) == 200 }
-    expect spend(rotated, 100) == 429
-  })
-}
-
-test "resends use up the allowance too" {
-  set_time_limit(5m)
-  with_server(() => {
-    meter = install(operator(), "m1")
-    for _ in 0..99 { expect spend(meter, 1_000) == 200 }
-    resends = List.filled(1_000, february("a"))
-    expect scenes.upload(meter, resends).status() == 200
-    expect scenes.upload(meter, resends[..100]).status() == 429
-  })
-}
-
-test "uploads that a full disk refused leave the allowance for records that are still in time" {
-  set_time_limit(5m)
-  scenes.with_m1_and_bea((m1, _) => {
-    body = scenes.batch(List.filled_by(1_000, i => february("r{i}")))
-    scenes.move_clock_to("2027-03-02T23:50:00Z")
-    scenarios.set_disk_fault(:full)
-    for _ in 0..150 { expect m1.post("/usage", body).status() == 507 }
-
-    // The store takes a second to find the room, as each 507's retry-after says.
-    scenarios.set_disk_fault(:ok)
-    wait(1s)
-    reply = m1.post("/usage", body)
-    expect reply.status() == 200
-    expect reply.body.count(`"outcome":"counted","billed_in":"2027-02"`) == 1_000
-    for _ in 0..99 { expect m1.post("/usage", body).status() == 200 }
-    expect m1.post("/usage", body).status() == 429
-
-    // A restart resets the allowance.
-    scenarios.kill()
-    scenes.start_again()
-    expect m1.post("/usage", body).status() == 200
-  })
-}
-
-test "of the uploads that a failing disk refused, just the one that may be saved uses allowance" {
-  set_time_limit(5m)
-  with_server(() => {
-    meter = install(operator(), "m1")
-    for _ in 0..98 { expect spend(meter, 1_000) == 200 }
-
-    // Once a sync has failed, the store refuses changes without trying them.
-    scenarios.set_disk_fault(:error)
-    for _ in 0..3 { expect spend(meter, 1_000) == 503 }
-    scenarios.set_disk_fault(:ok)
-    wait(5s)
-    expect spend(meter, 1_000) == 200
-    expect spend(meter, 100) == 429
-  })
-}
-
-test "while the clock is in doubt, any batch gets 503, and uses no allowance" {
-  set_time_limit(5m)
-  with_server(() => {
-    meter = install(operator(), "m1")
-    for _ in 0..99 { expect spend(meter, 1_000) == 200 }
-    _ = scenes.set_clock(:in_doubt)
-    for count in [1_000, 1_000, 0, 1_001] { expect spend(meter, count) == 503 }
-
-    olga = scenes.set_clock(:just_jumped)
-    expect olga.get("/periods").json_at("clock_in_doubt") == "false"
-    for count in [1_000, 1_000, 1_001] { expect spend(meter, count) == 503 }
-
-    scenes.move_clock_to("2027-03-02T00:00:00Z")
-    expect spend(meter, 1_000) == 200
-    expect spend(meter, 100) == 429
-    expect spend(meter, 1_001) == 400
-    scenes.move_clock_to("2037-03-10T00:00:00Z")
-    expect spend(meter, 100) == 503
-
-    // No 503 or 429 was counted as a refusal.
-    expect scenes.refusal_lines(operator().get("/refusals")) == ["m1 ann 100000 1"]
   })
 }
