@@ -74,6 +74,26 @@ test "a key's last use outlasts a crash, and shows a meter that missed a rotatio
   })
 }
 
+test "a use while the clock was ahead hides later ones, until the key is rotated" {
+  with_m1_and_bea((m1, _) => {
+    move_clock_to("2037-03-10T00:00:00Z")
+    expect upload(m1, [r1(100)]).status() == 503
+    wait(10m)
+    move_clock_to("2027-03-02T00:00:00Z")
+    expect scenes.outcomes(upload(m1, [r1(100)])) == ["counted"]
+    wait(10m)
+    olga = operator()
+    expect was_last_used_in(olga, "2037-03-10T00:00")
+
+    rotated = scenes.rotate(olga, "m1")
+    expect last_use(olga) == "null"
+    move_clock_to("2027-03-02T01:00:00Z")
+    expect scenes.outcomes(upload(rotated, [r1(100)])) == ["merged"]
+    wait(10m)
+    expect was_last_used_in(olga, "2027-03-02T01:00")
+  })
+}
+
 type Attempt = saved | malformed | too_large_to_count | on_full_disk | in_doubt
 
 test "an upload is a use of its key whatever the reply, and is safe after five minutes" {
@@ -148,5 +168,28 @@ test "meters are listed in pages" {
     second = olga.get("/meters?limit=1&from={first.text_at("next")}")
     expect first.text_at("meters.0.id") == "m1" and second.text_at("meters.0.id") == "m2"
     expect second.json_at("next") == "null"
+  })
+}
+
+fn is_conflict(reply: scenarios.Reply, code: Str) -> Bool {
+  reply.status() == 409 and reply.text_at("error") == code
+}
+
+test "each request that an operator makes at the wrong time has its own code" {
+  with_m1_and_bea((_, _) => {
+    olga = operator()
+    expect is_conflict(scenes.register(olga, "m1", "ann"), "meter_exists")
+    expect is_conflict(olga.post("/meters/m1/key", ""), "has_key")
+    for _ in 0..2 { expect olga.delete("/meters/m1/key").status() == 204 }
+    expect is_conflict(olga.post("/meters/m1/key/rotate", ""), "no_key")
+    expect olga.delete("/meters/m9/key").status() == 404
+
+    own_id = olga.get("/staff").text_at("staff.0.id")
+    expect is_conflict(olga.delete("/staff/{own_id}"), "is_self")
+    expect is_conflict(olga.get("/periods/2027-02/invoice.csv"), "period_open")
+    expect is_conflict(scenes.close_through(olga, "2027-02"), "not_in_doubt")
+
+    scenes.go_down_until_may_10()
+    expect is_conflict(scenes.close_through(operator(), "2027-03"), "wrong_period")
   })
 }

@@ -144,6 +144,37 @@ test "a malformed request gets 400, and is no refusal of the meter's" {
   })
 }
 
+test "a request can't settle an impossible quantity, or have over 524,288 bytes" {
+  with_m1_and_bea((m1, bea) => {
+    for quantity in [100, 40] { _ = upload(m1, [r1(quantity)]) }
+    for quantity in [-1, 1_000_000_001] {
+      expect correct(bea, "m1", [settling(r1(quantity), 1, 40)]).status() == 400
+    }
+
+    good = `{"reason":"spike","corrections":[{"record":"r1","number":1,"quantity":40}]}`
+    expect bea.post("/meters/m1/corrections", good.pad_end(524_289)).status() == 413
+    expect listed(bea.get("/corrections")) == []
+    expect bea.get("/refusals").int_at("refusals.size") == 0
+
+    expect bea.post("/meters/m1/corrections", good.pad_end(524_288)).status() == 200
+    expect balance(bea) == [0, 0, 0, 40]
+  })
+}
+
+test "uploads and corrections ignore an idempotency key" {
+  with_m1_and_bea((m1, bea) => {
+    meter = m1.with_header("idempotency-key", "k")
+    staff = bea.with_header("idempotency-key", "k")
+    expect outcomes(upload(meter, [r1(100)])) == ["counted"]
+    expect outcomes(upload(meter, [r1(100)])) == ["merged"]
+    expect outcomes(upload(meter, [Usage { ..r1(30), id: "r2" }])) == ["counted"]
+
+    expect correct(staff, "m1", [fix("r1", 1, 40)]).status() == 200
+    expect is_rejection(correct(staff, "m1", [fix("r1", 1, 40)]), 409, "wrong_number", "r1")
+    expect balance(staff) == [0, 0, 0, 70]
+  })
+}
+
 test "a meter's id that's impossible is refused as an unknown one is" {
   with_m1_and_bea((_, bea) => {
     meters = [copy "-x", "x".repeat(65), copy "m9"]

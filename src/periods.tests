@@ -106,6 +106,25 @@ test "a clock that jumps years ahead closes nothing, and billing goes on when it
   })
 }
 
+test "short jumps of the clock add up, and each closes a period for good" {
+  scenes.with_m1_and_bea((m1, _) => {
+    for cutoff in [february_cutoff, march_cutoff, "2027-05-03T00:00:00Z"] {
+      move_clock_to(cutoff)
+      wait(1m)
+    }
+
+    move_clock_to("2027-03-05T00:00:00Z")
+    list = operator().get("/periods")
+    expect scenes.field_lines(list, "periods", ["period", "is_closed"])
+      == ["2027-02 true", "2027-03 true", "2027-04 true", "2027-05 false"]
+    expect list.json_at("clock_in_doubt") == "false"
+
+    record = Usage { id: "r2", at: "2027-03-04T00:00:00Z", quantity: 5 }
+    expect upload(m1, [record]).json_at("results.0")
+      == `{"id":"r2","outcome":"deferred","billed_in":"2027-05"}`
+  })
+}
+
 test "after an outage, one period closes by itself and two don't" {
   (back_at, is_in_doubt) = each(("2027-04-02T23:00:00Z", false), (march_cutoff, true))
   before_first_start(() => {

@@ -29,6 +29,23 @@ test "staff see each sending of a record that's too early, and it changes no bil
   })
 }
 
+test "an empty batch and a conflict aren't refusals, and the reason names the last early record" {
+  scenes.with_m1_and_bea((m1, bea) => {
+    expect upload(m1, []).body == `{"results":[]}`
+    expect refusal_lines(bea.get("/refusals")).is_empty()
+
+    e1 = Usage { id: "e1", at: "2027-03-05T00:00:00Z", quantity: 5 }
+    e2 = Usage { id: "e2", at: "2027-03-04T00:00:00Z", quantity: 5 }
+    expect outcomes(upload(m1, [e1, r1(5), e2])) == ["too_early", "counted", "too_early"]
+    expect outcomes(upload(m1, [Usage { ..e1, id: "r1" }])) == ["conflict"]
+
+    seen = bea.get("/refusals")
+    expect refusal_lines(seen) == ["m1 ann 2 0"]
+    expect seen.text_at("refusals.0.last_reason")
+      == "e2 is dated 2027-03-04T00:00:00.000Z, which is over 24 hours ahead"
+  })
+}
+
 test "a malformed batch is the latest refusal, and the entry outlasts a restart and a resend" {
   with_server(() => {
     olga = operator()

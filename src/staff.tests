@@ -41,6 +41,18 @@ test "staff can replace the password that they were given" {
   })
 }
 
+test "logging out ends that login for good, and no other" {
+  scenes.with_m1_and_bea((_, first) => {
+    second = scenes.log_in("bea")
+    expect first.post("/logout", "").status() == 204
+    expect first.get("/meters").status() == 401 and second.get("/meters").status() == 200
+
+    scenarios.kill()
+    scenes.start_again()
+    expect first.get("/meters").status() == 401 and second.get("/meters").status() == 200
+  })
+}
+
 test "a key outlasts the operator who issued it" {
   with_server(() => {
     olga = operator()
