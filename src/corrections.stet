@@ -4,12 +4,12 @@ import json { Json }
 import server/http { Request, Response }
 import server/verbs { Verbs }
 import ./access { Corrector, Reader }
+import ./admission
 import ./calendar { Period }
 import ./correction { Author, Correction, Reason }
 import ./correction_ledger { Occasion, Rejection, SentCorrection }
 import ./names { MeterId, RecordId }
 import ./paging { Paging }
-import ./periods { refuse_in_doubt }
 import ./record { Reading }
 import ./state { database }
 
@@ -55,16 +55,11 @@ data Submission is Json { reason: Reason, corrections: Batch }
 data Made is Json { corrections: List<CorrectionView> }
 
 // A request is one change, so it's saved whole or not at all. The numbers make a retry safe, so it
-// needs no idempotency key. `meter` isn't a MeterId, since an impossible one would then get its 404
-// ahead of a 503 or a 400.
+// needs no idempotency key.
 fn submit(staff: Corrector, meter: Str, body: http.Later<Submission>) -> Response {
-  refuse_in_doubt(database.state().calendar, Clock.now())
-  Submission { reason, corrections: batch } = body.read()
+  Submission { reason, corrections: batch } = admission.read_body(body)
   made = database.change(staff, (state, tx) => {
-    // The clock may have jumped while the change waited for its turn.
-    refuse_in_doubt(state.calendar, tx.now)
-    id = error.found(MeterId.of(meter))
-    _ = error.found(state.meters.get(id))
+    id = admission.find_meter(state, meter, tx.now)
     member = tx.members.get(tx.user_id) else panic("the store has checked the caller")
     by = Author { id: member.id, name: member.name }
     correction_ledger.correct(edit state, Occasion { meter: id, by, reason, now: tx.now }, batch)

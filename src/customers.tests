@@ -157,11 +157,11 @@ test "every line of a closed invoice keeps its customer, however the meter moves
 
 test "a change is too late from the instant of the cutoff, though the job hasn't run" {
   var state = samples.new_state()
-  move_meter(edit state, "m1", "bob", at(february_cutoff) - 1us)
-  move_meter(edit state, "m1", "cy", at(february_cutoff))
+  _ = move_meter(edit state, "m1", "bob", at(february_cutoff) - 1us)
+  _ = move_meter(edit state, "m1", "cy", at(february_cutoff))
 
   // Setting the clock back doesn't open February again.
-  move_meter(edit state, "m1", "di", at(february_cutoff) - 1h)
+  _ = move_meter(edit state, "m1", "di", at(february_cutoff) - 1h)
   expect state.meters.get("m1")?.customer_in(month("2027-02")) == "bob"
   expect state.meters.get("m1")?.customer_in(month("2027-03")) == "di"
 }

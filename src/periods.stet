@@ -41,13 +41,6 @@ fn warn_of_doubt(now: Moment, through: Period) {
   logging.error("clock_in_doubt: if not, have an operator POST /periods/close through {through}")
 }
 
-// Nobody can say where a record or a correction is billed until the doubt ends.
-pub fn refuse_in_doubt(calendar: Calendar, now: Moment) {
-  if calendar.is_in_doubt(now) {
-    fail error.unavailable("the clock is in doubt", code: "clock_in_doubt")
-  }
-}
-
 fn close_due() {
   database.change(rules.no_caller(), (state, tx) => {
     tx.allow_when_full()

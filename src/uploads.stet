@@ -5,10 +5,10 @@ import server/http { Request, Response, SignedIn }
 import server/rules
 import server/verbs { Verbs }
 import ./access
+import ./admission
 import ./allowance
 import ./calendar { Period }
 import ./ledger { Outcome, Sender, SentRecord }
-import ./periods { refuse_in_doubt }
 import ./state { State, database }
 
 const max_upload_bytes = 512 << 10
@@ -27,7 +27,8 @@ data Upload is Json { records: Batch }
 data Receipt is Json { id: Text, outcome: Text, billed_in: Period? = none }
 data Receipts is Json { results: List<Receipt> }
 
-// A batch is one change, so it's saved whole or not at all.
+// A batch is one change, so it's saved whole or not at all. admission.stet has the order of
+// refusals.
 fn upload(
   caller: SignedIn<Text>,
   request: Request,
@@ -36,14 +37,18 @@ fn upload(
 ) -> Response {
   sender = access.sender(database.members(), caller)
   if raw.bytes.size > max_upload_bytes {
-    save_too_large(caller, sender, raw.bytes.size)
+    // A clock in doubt doesn't change this reply, even if the store is refusing changes.
+    if not admission.is_in_doubt_on_arrival() {
+      _ = save_refusal(caller, sender, why_too_large(raw.bytes.size))
+    }
+
     fail error.new(413, "the request is too large", code: "too_large")
   }
 
-  refuse_in_doubt(database.state().calendar, Clock.now())
-  sent = body.read() catch e {
-    if e.status == 400 { save_malformed(caller, sender, e.public_message()) }
-    fail e
+  sent = admission.read_body(body) catch e {
+    if e.status != 400 { fail e }
+    is_saved = save_refusal(caller, sender, e.public_message())
+    fail if is_saved { e } else { admission.clock_in_doubt() }
   }
 
   // The records' own ids make a retry safe, and unlike an idempotency key they never expire.
@@ -53,21 +58,17 @@ fn upload(
   })
 }
 
-// While the clock is in doubt this saves nothing, and the meter still gets its 413.
-fn save_too_large(caller: SignedIn<Text>, sender: Sender, bytes: Int) {
-  if database.state().calendar.is_in_doubt(Clock.now()) { return }
-  reason = "the upload was too large: {bytes} bytes, and the limit is {max_upload_bytes}"
-  save_malformed(caller, sender, reason) catch e {
-    if e.code != "clock_in_doubt" { fail e }
-  }
+fn why_too_large(bytes: Int) -> Text {
+  "the upload was too large: {bytes} bytes, and the limit is {max_upload_bytes}"
 }
 
-// If this can't be saved, the meter gets that failure and not the 400 or 413, which staff wouldn't
-// know of.
-fn save_malformed(caller: SignedIn<Text>, sender: Sender, reason: Str) {
+// Returns false, and saves nothing, if the clock is in doubt at the time of the change. If the
+// store fails, the meter gets that failure and not the 400 or 413, which staff wouldn't know of.
+fn save_refusal(caller: SignedIn<Text>, sender: Sender, reason: Str) -> Bool {
   database.change(caller, (state, tx) => {
-    refuse_in_doubt(state.calendar, tx.now)
+    if state.calendar.is_in_doubt(tx.now) { return false }
     ledger.count_malformed(edit state, sender.meter, reason, tx.now)
+    true
   })
 }
 
@@ -77,7 +78,7 @@ pub fn save(edit state: State, sender: Sender, batch: [SentRecord], now: Moment)
   claim fails == (old state).calendar.is_in_doubt(now)
   claim if fails { identical(state, old state) }
 
-  refuse_in_doubt(state.calendar, now)
+  admission.refuse_in_doubt(state.calendar, now)
   outcomes = ledger.receive(edit state, sender, batch, now)
   reply(batch, outcomes)
 }

@@ -1,7 +1,7 @@
-// The routes whose order of refusals is in NOTES.md: 503, then 400, and then 404.
 import server/scenarios
 import ./scenes { ClockState, with_server }
 
+// The routes that take a meter's id, and refuse with 503, then 400, and then 404.
 table Route   | good_body: Str {
   corrections | `{"reason":"spike","corrections":[{"record":"r1","number":1,"quantity":5}]}`
   customer    | `{"customer":"bob"}`
@@ -33,5 +33,17 @@ test "an unknown meter is refused in the same order, whatever its id" (
       expect olga.post(path, `{}`).status() == if clock is :in_doubt { 503 } else { 400 }
       expect olga.post(path, route.good_body).status() == if clock is :right { 404 } else { 503 }
     }
+  })
+}
+
+test "a clock in doubt and a failed disk don't change the 413 of an upload" with scenarios {
+  with_server(() => {
+    meter = scenes.install(scenes.operator(), "m1")
+    olga = scenes.set_clock(:in_doubt)
+
+    // Once a sync has failed, the store refuses changes without trying them.
+    scenarios.set_disk_fault(:error)
+    expect scenes.register(olga, "m2", "ann").status() == 503
+    expect meter.post("/usage", "x".repeat(600_000)).status() == 413
   })
 }
