@@ -7,7 +7,7 @@ import ./access { Reader }
 import ./calendar { Period }
 import ./meter { Balance }
 import ./names { MeterId }
-import ./state { database }
+import ./state { State, database }
 
 pub fn add_routes(edit router: http.Router<Text>) { router.read("GET /meters/:meter", statement) }
 
@@ -27,8 +27,20 @@ fn statement(_: Reader, request: Request, meter: MeterId) -> Statement {
     Statement {
       id: meter,
       customer: found.customer,
-      balance: error.found(state.balance(meter)),
+      balance: error.found(balance_of(state, meter)),
       periods: periods.sorted_by(total => total.period),
     }
   })
+}
+
+fn balance_of(state: State, id: MeterId) -> Balance? {
+  // A meter is billed for all that it used in closed periods, once, however late it said so and
+  // however often that was corrected.
+  claim if state.adds_up() and result is some(balance) {
+    balance.lifetime_billed == state.used_before(id, state.calendar.first_open)
+  }
+
+  claim (result is none) == (state.meters.row(id) is none)
+
+  (try state.meters.get(id)).balance(state.calendar.first_open)
 }

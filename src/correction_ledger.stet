@@ -1,6 +1,7 @@
 // Corrects a meter's records. Only the difference is billed, so nothing that was billed is undone.
 import json { Json }
 import ./correction { Author, Correction, CorrectionKey, Reason }
+import ./ledger
 import ./names { MeterId, RecordId }
 import ./record { Quantity, Reading, Record, ResendKey, Resends, Standing, billing_period }
 import ./state { State, keeps_resends, only_moved_open_totals }
@@ -125,7 +126,7 @@ fn settle(edit state: State, meter: MeterId, sent: SentCorrection, reading: Read
   claim identical(state, State { ..old state, resends: state.resends })
   claim only_settled(old state, state)
 
-  rows = state.conflicts_of(meter, sent.record, reading)
+  rows = ledger.conflicts_of(state, meter, sent.record, reading)
   if not rows.any(((_, resends)) => resends.is_listed()) {
     fail Rejection { record: sent.record, obstacle: :no_such_conflict }
   }

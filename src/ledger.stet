@@ -141,7 +141,7 @@ fn receive_one(edit state: State, sender: Sender, sent: SentRecord, now: Moment)
 
       // A new key doesn't bring a settled conflict back.
       settled_by: if is_conflict and first.corrections() > 0 {
-        state.conflicts_of(sender.meter, sent.id, reading).first()?.1.settled_by
+        conflicts_of(state, sender.meter, sent.id, reading).first()?.1.settled_by
       } else {
         none
       },
@@ -173,6 +173,16 @@ fn receive_one(edit state: State, sender: Sender, sent: SentRecord, now: Moment)
   state.meters.put(sender.meter, meter)
   state.records.insert((sender.meter, sent.id), record)
   if record.is_adjustment() { :deferred(billed_in) } else { :counted(billed_in) }
+}
+
+// The rows of a conflicting reading, of which there's one for each key that sent it.
+pub fn conflicts_of(
+  state: State,
+  meter: MeterId,
+  id: RecordId,
+  reading: Reading,
+) -> List<((MeterId, RecordId, ResendKey), Resends)> {
+  state.resends.all_with_key(it => it.readings, (meter, id, reading.at, reading.quantity)).to_list()
 }
 
 // Tells staff of a batch that couldn't be read.
