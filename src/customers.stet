@@ -52,7 +52,7 @@ fn move_meter(edit state: State, meter: Str, customer: CustomerId, now: Moment) 
     }
   }
 
-  claim if succeeds and (old state).has_no_former_in_open() {
+  claim if succeeds and (old state).bills_current_customers() {
     every period: Period {
       if period >= first_open { state.customer_in(result, period) == customer }
     }

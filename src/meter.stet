@@ -27,8 +27,8 @@ pub fn Meter.customer_in(self, period: Period) -> CustomerId {
   @former_customers.first_where(it => period < it.until)?.customer else @customer
 }
 
-// Whether the former customers had all lost the meter by this period.
-pub fn Meter.has_no_former_in(self, period: Period) -> Bool {
+// Whether this period and every later one go to the customer that the meter has now.
+pub fn Meter.bills_current_customer_from(self, period: Period) -> Bool {
   @former_customers.all(it => it.until <= period)
 }
 
@@ -36,7 +36,10 @@ pub fn Meter.has_no_former_in(self, period: Period) -> Bool {
 pub fn Meter.move_to(edit self, customer: CustomerId, first_open: Period) {
   claim @customer == customer and identical(@totals, old @totals)
   claim if customer == old @customer { identical(self, old self) }
-  claim if (old self).has_no_former_in(first_open) { @has_no_former_in(first_open) }
+  claim if (old self).bills_current_customer_from(first_open) {
+    @bills_current_customer_from(first_open)
+  }
+
   claim every period: Period {
     if period < first_open { @customer_in(period) == (old self).customer_in(period) }
   }

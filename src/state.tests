@@ -235,8 +235,9 @@ test "a closed total can't be edited, added or removed" {
 test "a record can't be left out of the totals, or counted twice" {
   rule = "a meter's totals count each of its records once"
   record = new_record("2027-03", "2027-03")
-  expect broken_rule(state => state.records.insert(("m1", "r1"), record)) == rule
-  expect broken_rule(state => for _ in 0..2 { add(edit state, "r1", record) }) == rule
+  expect broken_rule(state => state.records.insert(("m1", "r1"), record), caller: "key:k1") == rule
+  expect broken_rule(state => for _ in 0..2 { add(edit state, "r1", record) }, caller: "key:k1")
+    == rule
 }
 
 test "no member of staff, job or other key can add a record" {

@@ -1,5 +1,5 @@
-// What the proofs say about the stored data as a whole. Nothing here runs in the server. These look
-// like the code that they check, and have to stay apart from it.
+// What the proofs say about the stored data as a whole. Nothing here runs in the server. Some of
+// it looks like the code that it checks, and has to stay apart from that code.
 part of state
 
 // Whether the meters are the same but for their totals in open periods.
@@ -201,17 +201,18 @@ spec fn State.quantity_after(self, meter: MeterId, id: RecordId, corrections: In
 
 pub proof fn new_state_has_whole_trail() { claim State {}.has_whole_trail() }
 
-pub spec fn State.has_no_former_in_open(self) -> Bool {
+// No open period of any meter goes to a former customer.
+pub spec fn State.bills_current_customers(self) -> Bool {
   every id: MeterId {
-    if @meters.row(id) is some(meter) { meter.has_no_former_in(@calendar.first_open) }
+    if @meters.row(id) is some(meter) { meter.bills_current_customer_from(@calendar.first_open) }
   }
 }
 
-pub proof fn new_state_has_no_former_in_open() { claim State {}.has_no_former_in_open() }
+pub proof fn new_state_bills_current_customers() { claim State {}.bills_current_customers() }
 
 // Nobody is billed for an open period of a meter that's no longer theirs.
 pub proof fn open_periods_go_to_current_customer(state: State, id: MeterId, period: Period) {
-  require state.has_no_former_in_open(), not state.calendar.is_closed(period)
+  require state.bills_current_customers(), not state.calendar.is_closed(period)
 
   claim state.customer_in(id, period) == state.meters.row(id)?.customer
 }
