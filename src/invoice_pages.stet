@@ -17,9 +17,9 @@ pub data AdjustmentLine {
 }
 
 // Adjustments come in this order, which is that of their index.
-pub type Position = (MeterId, Moment, RecordId)
+pub type AdjustmentPosition = (MeterId, Moment, RecordId)
 
-pub fn AdjustmentLine.position(self) -> Position { (@meter, @reading.at, @id) }
+pub fn AdjustmentLine.position(self) -> AdjustmentPosition { (@meter, @reading.at, @id) }
 
 pub data CorrectionLine {
   meter: MeterId,
@@ -31,19 +31,24 @@ pub data CorrectionLine {
   used_in: Period,
 }
 
+// Corrections come in the same order, and then by number.
 pub type CorrectionPosition = (MeterId, Moment, RecordId, Int)
 
 pub fn CorrectionLine.position(self) -> CorrectionPosition { (@meter, @used_at, @id, @number) }
 
 pub type Section =
   | usage(after: MeterId?)
-  | adjustments(cursor: Text, after: Position?)
+  | adjustments(cursor: Text, after: AdjustmentPosition?)
   | corrections(cursor: Text, after: CorrectionPosition?)
 
-// Where a page starts. `unlisted` is how much the totals so far have in adjustments, less the
-// adjustment and correction lines so far. `corrections_due` is how many more of the latter they
-// have.
-pub data Place { section: Section = :usage(none), unlisted: Int = 0, corrections_due: Int = 0 }
+// Where a page starts, and what the lines still to come have to add up to. Each usage line's total
+// says how much its meter has in adjustments, and in how many correction lines. Those are added
+// here, and each adjustment or correction line then takes its share off, so both end at 0.
+pub data Place {
+  section: Section = :usage(none),
+  quantity_left: Int = 0,
+  corrections_left: Int = 0,
+}
 
 // `next` is none on the last page. Any page may be empty.
 pub data Page {
@@ -53,13 +58,14 @@ pub data Page {
   next: Place?,
 }
 
-pub type PageSize = Int where 1 <= it
+// The most rows that are read for one page. Rows without a line count too.
+pub type RowsPerRead = Int where 1 <= it
 
 // How the lines that were read disagree with the stored rows or the totals. Only a bug or damaged
 // data can cause one.
-pub type Mismatch = stray_record | repeated_or_out_of_order | wrong_sum | wrong_count
+pub type Mismatch = stray_row | repeated_or_out_of_order | wrong_sum | wrong_count
 
-pub fn read_page(state: State, period: Period, place: Place, size: PageSize) -> Page {
+pub fn read_page(state: State, period: Period, place: Place, size: RowsPerRead) -> Page {
   claim if succeeds { is_page_at(result, state, period, place) }
 
   match place.section {
@@ -70,7 +76,13 @@ pub fn read_page(state: State, period: Period, place: Place, size: PageSize) -> 
 }
 
 // This pages by the meters' ids, since a proof doesn't know which rows `page` puts on which page.
-fn usage_page(state: State, period: Period, after: MeterId?, place: Place, size: PageSize) -> Page {
+fn usage_page(
+  state: State,
+  period: Period,
+  after: MeterId?,
+  place: Place,
+  size: RowsPerRead,
+) -> Page {
   claim are_true_usage(result.usage, state, period)
   claim is_usage_page(result, state, period, after, place)
 
@@ -102,8 +114,8 @@ fn usage_page(state: State, period: Period, after: MeterId?, place: Place, size:
 
   next = Place {
     section,
-    unlisted: place.unlisted + usage.sum(it => it.total.adjustments),
-    corrections_due: place.corrections_due + usage.sum(it => it.total.correction_lines),
+    quantity_left: place.quantity_left + usage.sum(it => it.total.adjustments),
+    corrections_left: place.corrections_left + usage.sum(it => it.total.correction_lines),
   }
 
   Page { usage, next }
@@ -114,44 +126,29 @@ fn adjustment_page(
   state: State,
   period: Period,
   cursor: Str,
-  after: Position?,
+  after: AdjustmentPosition?,
   place: Place,
-  size: PageSize,
+  size: RowsPerRead,
 ) -> Page {
   claim if succeeds { are_true_adjustments(result.adjustments, state, period) }
   claim if succeeds { is_adjustment_page(result, after, place) }
 
   rows = state.records.all_by(it => it.adjustments).under(period)
   page = rows.page<AdjustmentLine>(cursor, size, ((meter, id), record) => {
-    if record.billed_in != period or not record.is_adjustment() { fail Mismatch.stray_record }
-    customer =
-      state.meters.read(meter, it => it.customer_in(period)) else fail Mismatch.stray_record
+    if record.billed_in != period or not record.is_adjustment() { fail Mismatch.stray_row }
+    customer = customer_of(state, meter, period)
     AdjustmentLine { meter, customer, id, reading: record.reading, used_in: record.period }
   })
 
-  var last = after, left = place.unlisted
-  for done, line in page.items {
-    invariant last == if done == 0 { after } else { some(page.items[done - 1].position()) }
-    invariant every j in 0..done {
-      follows(page.items[j].position(), after)
-        and every i in 0..j { page.items[i].position() < page.items[j].position() }
-    }
-
-    if last is some(previous) and line.position() <= previous {
-      fail Mismatch.repeated_or_out_of_order
-    }
-
-    last = line.position()
-    left -= line.reading.quantity
-  }
-
+  last = check_order(page.items, after, it => it.position())
+  quantity_left = place.quantity_left - page.items.sum(it => it.reading.quantity)
   section: Section = if page.next is some(rest) {
     :adjustments(rest, last)
   } else {
     :corrections("", none)
   }
 
-  Page { adjustments: page.items, next: Place { ..place, section, unlisted: left } }
+  Page { adjustments: page.items, next: Place { ..place, section, quantity_left } }
 }
 
 // This checks its index too, and at the end that the lines have used up the totals.
@@ -161,19 +158,17 @@ fn correction_page(
   cursor: Str,
   after: CorrectionPosition?,
   place: Place,
-  size: PageSize,
+  size: RowsPerRead,
 ) -> Page {
   claim if succeeds { are_true_corrections(result.corrections, state, period) }
   claim if succeeds { is_correction_page(result, after, place) }
 
   rows = state.corrections.all_by(it => it.lines).under(period)
   page = rows.page<CorrectionLine>(cursor, size, ((meter, id, number), correction) => {
-    if correction.billed_in != period or not correction.has_line() { fail Mismatch.stray_record }
-    customer =
-      state.meters.read(meter, it => it.customer_in(period)) else fail Mismatch.stray_record
+    if correction.billed_in != period or not correction.has_line() { fail Mismatch.stray_row }
     CorrectionLine {
       meter,
-      customer,
+      customer: customer_of(state, meter, period),
       id,
       number,
       difference: correction.difference,
@@ -182,29 +177,57 @@ fn correction_page(
     }
   })
 
-  var last = after
-  for done, line in page.items {
-    invariant last == if done == 0 { after } else { some(page.items[done - 1].position()) }
-    invariant every j in 0..done {
-      follows(page.items[j].position(), after)
-        and every i in 0..j { page.items[i].position() < page.items[j].position() }
-    }
+  last = check_order(page.items, after, it => it.position())
+  quantity_left = place.quantity_left - page.items.sum(it => it.difference)
+  corrections_left = place.corrections_left - page.items.size
+  if page.next is none and corrections_left != 0 { fail Mismatch.wrong_count }
+  if page.next is none and quantity_left != 0 { fail Mismatch.wrong_sum }
 
-    if last is some(previous) and line.position() <= previous {
-      fail Mismatch.repeated_or_out_of_order
-    }
+  next = page.next.map(rest => Place {
+    section: :corrections(rest, last),
+    quantity_left,
+    corrections_left,
+  })
 
-    last = line.position()
+  Page { corrections: page.items, next }
+}
+
+fn customer_of(state: State, meter: MeterId, period: Period) -> CustomerId {
+  state.meters.read(meter, it => it.customer_in(period)) else fail Mismatch.stray_row
+}
+
+// Fails unless each line comes after the one before it, and the first after `after`. Returns the
+// position that the next page has to come after.
+fn check_order<Line, Position: Ordered + Copy + Owned>(
+  lines: [Line],
+  after: Position?,
+  position: pure fn(Line) -> Position,
+) -> Position? {
+  claim if succeeds {
+    result == if lines.last() is some(line) { some(position(line)) } else { after }
   }
 
-  unlisted = place.unlisted - page.items.sum(it => it.difference)
-  corrections_due = place.corrections_due - page.items.size
-  if page.next is none and corrections_due != 0 { fail Mismatch.wrong_count }
-  if page.next is none and unlisted != 0 { fail Mismatch.wrong_sum }
+  claim if succeeds {
+    every j in 0..lines.size {
+      follows(position(lines[j]), after)
+        and every i in 0..j { position(lines[i]) < position(lines[j]) }
+    }
+  }
 
-  next =
-    page.next.map(rest => Place { section: :corrections(rest, last), unlisted, corrections_due })
-  Page { corrections: page.items, next }
+  var last = after
+  for done, line in lines {
+    invariant last == if done == 0 { after } else { some(position(lines[done - 1])) }
+    invariant every j in 0..done {
+      follows(position(lines[j]), after)
+        and every i in 0..j { position(lines[i]) < position(lines[j]) }
+    }
+
+    next = position(line)
+    if last is some(previous) and next <= previous { fail Mismatch.repeated_or_out_of_order }
+    last = next
+  }
+
+  last
 }
 
 pub spec fn is_page_at(page: Page, state: State, period: Period, place: Place) -> Bool {
@@ -229,9 +252,9 @@ spec fn is_usage_page(
   next = page.next else return false
   page.adjustments.is_empty()
     and page.corrections.is_empty()
-    and next.unlisted == place.unlisted + page.usage.sum(it => it.total.adjustments)
-    and next.corrections_due
-      == place.corrections_due + page.usage.sum(it => it.total.correction_lines)
+    and next.quantity_left == place.quantity_left + page.usage.sum(it => it.total.adjustments)
+    and next.corrections_left
+      == place.corrections_left + page.usage.sum(it => it.total.correction_lines)
     and (every line in page.usage { follows(line.meter, after) and is_read(line.meter, next) })
     and (every id: MeterId {
       if follows(id, after) and is_read(id, next) and state.total(id, period) is not none {
@@ -246,13 +269,13 @@ spec fn is_usage_page(
 }
 
 // Its lines come after those before it.
-spec fn is_adjustment_page(page: Page, after: Position?, place: Place) -> Bool {
+spec fn is_adjustment_page(page: Page, after: AdjustmentPosition?, place: Place) -> Bool {
   next = page.next else return false
   page.usage.is_empty()
     and page.corrections.is_empty()
     and (every line in page.adjustments { follows(line.position(), after) })
-    and next.unlisted == place.unlisted - page.adjustments.sum(it => it.reading.quantity)
-    and next.corrections_due == place.corrections_due
+    and next.quantity_left == place.quantity_left - page.adjustments.sum(it => it.reading.quantity)
+    and next.corrections_left == place.corrections_left
     and match next.section {
       :usage(_) => false
       :adjustments(_, last) => last
@@ -261,13 +284,14 @@ spec fn is_adjustment_page(page: Page, after: Position?, place: Place) -> Bool {
     }
 }
 
-// Its lines come after those before it, and the last page leaves nothing unlisted.
+// Its lines come after those before it, and the last page leaves nothing still to come.
 spec fn is_correction_page(page: Page, after: CorrectionPosition?, place: Place) -> Bool {
   page.usage.is_empty()
     and page.adjustments.is_empty()
     and (every line in page.corrections { follows(line.position(), after) })
-    and (page.next?.unlisted else 0) == place.unlisted - page.corrections.sum(it => it.difference)
-    and (page.next?.corrections_due else 0) == place.corrections_due - page.corrections.size
+    and (page.next?.quantity_left else 0)
+      == place.quantity_left - page.corrections.sum(it => it.difference)
+    and (page.next?.corrections_left else 0) == place.corrections_left - page.corrections.size
     and if page.next is some(next) {
       next.section is :corrections(_, last)
         and last

@@ -54,7 +54,7 @@ fn closed_after(records: [Sent], corrections: [Sent] = []) -> State {
 }
 
 // Reads February's invoice, and calls `meanwhile` after each page.
-fn download(edit state: State, size: PageSize, meanwhile: fn(edit State)) -> List<Text> {
+fn download(edit state: State, size: RowsPerRead, meanwhile: fn(edit State)) -> List<Text> {
   var lines = List<Text>(), place = Place {}
   loop {
     page = read_page(state, february(), place, size)
@@ -145,7 +145,7 @@ test "a download stops if an adjustment has gone missing" {
 
 test "a download stops if the index goes back to its first page" {
   state = with_two_adjustments()
-  second = Place { section: :adjustments("", ("M", at(times[2]), "a")), unlisted: 12 }
+  second = Place { section: :adjustments("", ("M", at(times[2]), "a")), quantity_left: 12 }
   expect read_page(state, february(), second, 2) fails :repeated_or_out_of_order
 }
 

@@ -3,7 +3,7 @@
 import ./calendar { Period }
 import ./correction { CorrectionKey }
 import ./invoice_pages {
-  AdjustmentLine, CorrectionLine, Page, PageSize, Place, UsageLine, are_true_adjustments,
+  AdjustmentLine, CorrectionLine, Page, Place, RowsPerRead, UsageLine, are_true_adjustments,
   are_true_corrections, are_true_usage, follows, is_page_at, is_read, read_page,
 }
 import ./names { MeterId, RecordId }
@@ -15,7 +15,7 @@ pub fn pages_make_the_invoice(
   closed: State,
   later: [State],
   period: Period,
-  size: PageSize,
+  size: RowsPerRead,
 ) -> ProofOnly<Bool> {
   claim result
 
@@ -80,9 +80,9 @@ spec fn is_right_so_far(
     and usage.sum(it => it.total.adjustments)
       == adjustments.sum(it => it.reading.quantity)
         + corrections.sum(it => it.difference)
-        + (next?.unlisted else 0)
+        + (next?.quantity_left else 0)
     and usage.sum(it => it.total.correction_lines)
-      == corrections.size + (next?.corrections_due else 0)
+      == corrections.size + (next?.corrections_left else 0)
     and match next?.section {
       some(:usage(_)) => adjustments.is_empty() and corrections.is_empty()
       some(:adjustments(_, after)) => corrections.is_empty()

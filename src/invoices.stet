@@ -7,7 +7,9 @@ import server/sheets
 import server/verbs { Verbs }
 import ./access { Reader }
 import ./calendar { Period }
-import ./invoice_pages { AdjustmentLine, CorrectionLine, Mismatch, Place, UsageLine, read_page }
+import ./invoice_pages {
+  AdjustmentLine, CorrectionLine, Mismatch, Place, RowsPerRead, UsageLine, read_page,
+}
 import ./state { database }
 
 pub fn add_routes(edit router: http.Router<Text>) {
@@ -20,7 +22,7 @@ const header: Row = [
   "period", "kind", "customer", "meter", "quantity", "usage_period", "record", "used_at",
 ]
 
-const rows_per_read = 1_000
+const rows_per_read: RowsPerRead = 1_000
 
 // An invoice may have millions of lines, so it's read and sent a page at a time. The pages agree
 // with each other because nothing in a closed period changes.
