@@ -6,6 +6,7 @@ import server/verbs { Verbs }
 import ./access { Reader }
 import ./calendar { Calendar, Period }
 import ./names { MeterId, RecordId }
+import ./outcome { Outcome }
 import ./paging { Paging }
 import ./record { Record, ResendKey, Resends }
 import ./state { database }
@@ -17,8 +18,6 @@ pub fn add_routes(edit router: http.Router<Text>) {
   router.read("GET /refusals", list_refusals)
 }
 
-type Verdict = counted | deferred | merged | conflict
-
 data RecordView is Json {
   id: Text,
   at: Moment,
@@ -29,7 +28,7 @@ data RecordView is Json {
   billed_in: Period,
   received_at: Moment,
   key_id: Text,
-  outcome: Verdict,
+  outcome: Literal,
   why: Text,
 }
 
@@ -44,7 +43,7 @@ fn RecordView.of(id: Str, record: Record, calendar: Calendar) -> RecordView {
     billed_in: record.billed_in,
     received_at: record.received_at,
     key_id: record.key_id,
-    outcome: if record.is_adjustment() { :deferred } else { :counted },
+    outcome: Outcome.of_record(record).word(),
     why: why_billed(record, calendar),
   }
 }
@@ -75,7 +74,7 @@ data ResendView is Json {
   times: Int,
   first_received_at: Moment,
   last_received_at: Moment,
-  outcome: Verdict,
+  outcome: Literal,
   settled: Bool,
   why: Text,
 }
@@ -97,7 +96,7 @@ fn ResendView.of(
     times: resends.times,
     first_received_at: resends.first_at,
     last_received_at: resends.last_at,
-    outcome: if resends.is_conflict { :conflict } else { :merged },
+    outcome: Outcome.of_resend(resends).word(),
     settled: resends.settled_by is not none,
     why: why_not_counted(sent, resends, first),
   }
@@ -105,14 +104,14 @@ fn ResendView.of(
 
 fn why_not_counted(sent: ResendKey, resends: Resends, first: Record) -> Text {
   if resends.is_conflict {
-    verdict: Text = if resends.settled_by is some(number) {
+    what_followed: Text = if resends.settled_by is some(number) {
       "Staff settled this conflict in correction {number} of that record."
     } else {
       why_unsettled(sent, first)
     }
 
     return "The meter had already used this id for {first.reading.quantity} at {first.reading.at}. "
-      + verdict
+      + what_followed
   }
 
   key = if sent.key_id == first.key_id { "the same key" } else { "an earlier key" }

@@ -3,6 +3,7 @@
 import json { Json }
 import ./calendar { BillableTime, Period, period_of }
 import ./names { MeterId, RecordId }
+import ./outcome { Outcome }
 import ./record { Quantity, Reading, Record, ResendKey, Resends, billing_period }
 import ./refusal
 import ./state { State, is_placed, keeps_refusals, keeps_resends, only_moved_open_totals }
@@ -10,13 +11,6 @@ import ./state { State, is_placed, keeps_refusals, keeps_resends, only_moved_ope
 pub data Sender { meter: MeterId, key_id: Text }
 
 pub data SentRecord is Json { id: RecordId, at: BillableTime, quantity: Quantity }
-
-pub type Outcome =
-  | counted(Period)   // It's new, and is billed in its own period.
-  | deferred(Period)  // It's new and late, and is an adjustment in this period.
-  | merged            // It had already come.
-  | conflict          // Its id had already come with another reading, which stands.
-  | too_early         // It's dated in the future, so it's only counted as a refusal.
 
 // A meter's clock may be a little fast. One that's years fast would put usage in a period that
 // nobody will ever invoice.
@@ -172,7 +166,7 @@ fn receive_one(edit state: State, sender: Sender, sent: SentRecord, now: Moment)
   meter.add(record)
   state.meters.put(sender.meter, meter)
   state.records.insert((sender.meter, sent.id), record)
-  if record.is_adjustment() { :deferred(billed_in) } else { :counted(billed_in) }
+  Outcome.of_record(record)
 }
 
 // The rows of a conflicting reading, of which there's one for each key that sent it.

@@ -8,7 +8,8 @@ import ./access
 import ./admission
 import ./allowance
 import ./calendar { Period }
-import ./ledger { Outcome, Sender, SentRecord }
+import ./ledger { Sender, SentRecord }
+import ./outcome { Outcome }
 import ./state { State, database }
 
 const max_upload_bytes = 512 << 10
@@ -24,7 +25,7 @@ pub fn add_routes(edit router: http.Router<Text>) {
 type Batch = List<SentRecord> where it.size <= 1_000, "may have at most 1,000 records"
 data Upload is Json { records: Batch }
 
-data Receipt is Json { id: Text, outcome: Text, billed_in: Period? = none }
+data Receipt is Json { id: Text, outcome: Literal, billed_in: Period? = none }
 data Receipts is Json { results: List<Receipt> }
 
 // A batch is one change, so it's saved whole or not at all. admission.stet has the order of
@@ -89,11 +90,5 @@ fn reply(batch: [SentRecord], outcomes: [Outcome]) -> Response {
 }
 
 fn receipt(id: Str, outcome: Outcome) -> Receipt {
-  match outcome {
-    :counted(period) => Receipt { id, outcome: "counted", billed_in: period }
-    :deferred(period) => Receipt { id, outcome: "deferred", billed_in: period }
-    :merged => Receipt { id, outcome: "merged" }
-    :conflict => Receipt { id, outcome: "conflict" }
-    :too_early => Receipt { id, outcome: "too_early" }
-  }
+  Receipt { id, outcome: outcome.word(), billed_in: outcome.billed_in() }
 }
