@@ -1,5 +1,6 @@
 // Which billing periods are closed. A period is a month in UTC, and its cutoff comes a grace time
-// after its end. Periods close in order, so closing one only moves `first_open` on.
+// after its end. That time is the setting CUTOFF_HOURS, and is called `grace` in the code. Periods
+// close in order, so closing one only moves `first_open` on.
 import time
 import server/store
 
@@ -59,7 +60,7 @@ pub type Status = open_until(Moment) | closed_at(Moment)
 pub type Calendar {
   // Every earlier period is closed, and every later one is open.
   pub readonly first_open: Period = Period { year: 0, month: 1 },
-  pub readonly grace: Duration = 0s,
+  pub readonly grace: Duration = 0s,  // the saved value of CUTOFF_HOURS
 
   // The periods from the server's first start through `first_open`.
   pub readonly periods: store.Table<Period, Status> = store.Table(),

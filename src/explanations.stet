@@ -1,4 +1,4 @@
-// Tells staff why a record was counted, merged or deferred, and whose uploads were refused.
+// Tells staff why a record was counted, merged or deferred, and lists the conflicts.
 import error
 import json { Json }
 import server/http { Request }
@@ -15,7 +15,6 @@ pub fn add_routes(edit router: http.Router<Text>) {
   router.read("GET /meters/:meter/records", list_records)
   router.read("GET /meters/:meter/records/:id", explain)
   router.read("GET /conflicts", list_conflicts)
-  router.read("GET /refusals", list_refusals)
 }
 
 data RecordView is Json {
@@ -183,32 +182,5 @@ fn list_conflicts(_: Reader, request: Request, paging: Paging) -> ConflictPage {
     })
 
     ConflictPage { conflicts: page.items, next: page.next }
-  })
-}
-
-data RefusalView is Json {
-  meter: Text,
-  customer: Text,
-  too_early_records: Int,
-  malformed_batches: Int,
-  last_at: Moment,
-  last_reason: Text,
-}
-
-data RefusalPage { refusals: List<RefusalView>, next: Text? }
-RefusalPage is Json { writes_null = true }
-
-fn list_refusals(_: Reader, request: Request, paging: Paging) -> RefusalPage {
-  database.read(request, state => {
-    page = state.refusals.all().page(paging.from, paging.limit, (meter, refusals) => RefusalView {
-      meter,
-      customer: state.meters.get(meter)?.customer else panic("a key's meter is never removed"),
-      too_early_records: refusals.too_early_records,
-      malformed_batches: refusals.malformed_batches,
-      last_at: refusals.last_at,
-      last_reason: refusals.last_reason,
-    })
-
-    RefusalPage { refusals: page.items, next: page.next }
   })
 }

@@ -179,7 +179,7 @@ pub fn conflicts_of(
   state.resends.all_with_key(it => it.readings, (meter, id, reading.at, reading.quantity)).to_list()
 }
 
-// Tells staff of a batch that couldn't be read.
+// Tells staff of a batch that couldn't be read, or was too large.
 pub fn count_malformed(edit state: State, meter: MeterId, reason: Str, now: Moment) {
   claim times_malformed(state, meter) == times_malformed(old state, meter) + 1
   claim identical(state, State { ..old state, refusals: state.refusals })

@@ -11,7 +11,6 @@ import server/members
 import server/saved_state
 import server/saved_state_disk
 import ./access
-import ./billing
 import ./calendar
 import ./console
 import ./corrections
@@ -21,8 +20,10 @@ import ./invoice_proof
 import ./invoices
 import ./periods
 import ./privacy
+import ./refusals
 import ./staff
 import ./state { database }
+import ./statements
 import ./uploads
 
 fn add_routes(edit router: http.Router<Text>) {
@@ -38,9 +39,10 @@ fn add_routes(edit router: http.Router<Text>) {
   uploads.add_routes(edit router)
   corrections.add_routes(edit router)
   periods.add_routes(edit router)
-  billing.add_routes(edit router)
+  statements.add_routes(edit router)
   invoices.add_routes(edit router)
   explanations.add_routes(edit router)
+  refusals.add_routes(edit router)
   router.health("/healthz", () => true)
 }
 
