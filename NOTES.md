@@ -21,33 +21,24 @@
 
 ## Other rules that a user would notice
 
-- A record is known by its meter and the `id` that the meter gave it. If an id comes again with another time or quantity, the first stands, and the second is kept as a conflict. That's billed only if a correction puts it in the record's quantity. A reading that's resent under a new id is billed twice.
-- A billing period is a calendar month in UTC, the same for every customer.
-- A meter's lifetime billed usage is all of its usage that took place in periods which have closed, as corrected. On-time usage in an open period isn't billed yet, so it's shown apart.
 - The console is the operator's JSON routes, with no web page.
-- An invoice line has a quantity and no price.
-- A record or a correction is late from the instant of the cutoff, by the server's clock when it's saved.
-- While the clock is in doubt, an upload gets 503 even if it's malformed or its meter has no allowance left. A bad key still gets 401, and a body that's too large 413.
-- Doubt is judged by the `CUTOFF_HOURS` that a start gives. If that puts the clock in doubt, the value is saved and nothing closes, not even a period that was due by the old value.
-- A period's invoice can be downloaded only once it has closed. Until then the reply is 409.
+- On-time usage in an open period isn't billed yet, so a meter's statement shows it apart, as `unbilled`.
+- A record, a correction or a change of customer is too late for a period from the instant of its cutoff, by the server's clock when it's saved.
 - Periods whose cutoffs passed before the server's first start are closed and have no invoice, so their records become adjustments. That usage is billed however old it is, even if an earlier system billed it.
+- Doubt is judged by the `CUTOFF_HOURS` that a start gives. If that puts the clock in doubt, the value is saved and nothing closes, not even a period that was due by the old value.
+- Asking for an open period's invoice gets 409.
 - An invoice has no line for a meter with no records or corrections billed in that period. A meter with only adjustments or late corrections has a usage line of 0.
 - If an invoice's adjustments and corrections don't match its totals, as when the data is damaged, its download gets 500 or is cut short, and the log says why. A client has to throw away a download that didn't end cleanly.
-- A batch has at most 1,000 records, and is saved whole or not at all. One malformed record gets the whole batch a 400, which uses no allowance.
-- A meter's entry in the refusals stays for good, even once its records have been resent and counted. Of several early records in a batch, the reason names the last.
-- A refusal is saved before its reply is sent. If it can't be, as on a full disk, the upload gets that error instead, and the meter resends.
-- A request for corrections is refused for the first of these that applies: the clock is in doubt (503), it's malformed (400), its meter is unknown (404), or one of its corrections can't be made. The first such correction is the one that's named, and it's checked for its record, then its number, and then what it settles.
-- A `number` of 0 or less is a wrong number (409). A `settles` whose quantity no record could have is malformed (400).
-- An `idempotency-key` header is ignored on corrections, as on uploads, so a retry of one that was saved gets 409 `wrong_number`.
-- A correction that settles a conflict may give any quantity. Accepting a conflict that has another time leaves the record's time and period as they were.
+- An upload, a correction or a change of customer is refused for the first of these that applies: a caller who isn't allowed (401 or 403), a body that's too large (413), a clock in doubt (503), a malformed body (400), no allowance left (429), or an unknown meter (404). The 503 comes even if a change names the customer that the meter already has.
+- After those checks, the first correction that can't be made is the one that's named. It's checked for its record, then its number, and then what it settles.
+- A correction that settles a conflict may give any quantity. A `settles` whose own quantity no record could have is malformed (400).
 - A request that's too much work gets 422 `over_cpu` and saves nothing. Settling takes work for each key that sent the conflict, so 1,000 conflicts that were each sent under 30 keys have to be settled in parts. An upload can get it too, as when it resends settled conflicts that came under hundreds of keys, and a retry may work.
+- An `idempotency-key` header is ignored on uploads and corrections, so a retry of a saved correction gets 409 `wrong_number`. A registration or a change of customer that repeats one gets the first reply and changes nothing. Without one, the change of customer that's saved last stands, even if it's a slow retry.
 - Newest first, for corrections, is the reverse of the order in which they were saved, even within one request or if the clock was set back.
-- A period's invoice names the customer that each meter had at the cutoff. A change of customer from that instant on, by the server's clock when it's saved, is too late for it, even if nobody has downloaded it.
-- A change of customer is refused for the first of these that applies: the clock is in doubt (503), it's malformed (400), or its meter is unknown (404). The 503 comes even if it names the customer that the meter already has.
-- A change of customer that repeats an `idempotency-key` gets the first reply and changes nothing, as a registration does. Without one, the change that's saved last stands, even if it's a slow retry.
-- A meter may send 100,000 records at once, and 100,000 more each day, counting resends. Past that it gets 429. A restart resets the allowance, and a new key doesn't. Each meter has its own.
-- An upload holds its share of the allowance while it's being saved. It gets that back if it saves nothing, whatever the error, and not if it was saved or may have been, even if its reply is lost. One that's stopped by a panic or a limit always gets it back, since nothing can then tell how far it got.
+- A refusal is saved before its reply is sent. If it can't be, as on a full disk, the upload gets that error instead, and the meter resends.
+- A meter's entry in the refusals stays for good, even once its records have been resent and counted. Of several early records in a batch, the reason names the last.
+- An upload holds its share of the allowance while it's being saved. That's used up only if it was saved or may have been, even if its reply is lost. One that's stopped by a panic or a limit always gets it back, since nothing can then tell how far it got. A restart resets the allowance, and a new key doesn't.
 - A meter has at most one key. Rotating or withdrawing it stops the old one at once. Issuing fails if it has one, and rotating fails if it has none, so if the reply with a new key is lost, rotate.
 - An operator who logged in over ten minutes ago has to send `{"password": …}` to issue or rotate a key.
 - Operators are added only by the server's settings. One can remove any other member of staff. The keys that a removed operator issued keep working until they're rotated or withdrawn.
-- A meter can't be removed, and records are kept for good.
+- A meter can't be removed.

@@ -1,11 +1,74 @@
 # Late usage deduplication
 
-An HTTP service that takes usage records from meters and counts each one once, however often it's resent and whichever of the meter's keys it comes under. At each billing period's cutoff it freezes that period's totals. A record that comes later becomes an adjustment in the earliest open period. Staff can correct a record, and each correction is kept. An operator can move a meter to another customer. NOTES.md has the rules, and the choices made where SPEC.md is silent.
+This is an HTTP service for a utility that bills its customers from meters. The meters report over flaky links, so they send some usage twice and some late. The service counts each report exactly once, and gives billing staff an invoice for each month. An invoice has quantities, and no prices.
 
-## Running it
+- A **record** is one report from a meter. It has an `id` that the meter chooses, the time `at` which the usage took place, and the `quantity` that was used. A record that comes again with the same id isn't counted again, even if the meter's key has changed. One that's resent under a new id is billed twice.
+- A **period** is a calendar month in UTC, and is the same for every customer. A record belongs to the period that its time is in.
+- A **cutoff** is the moment at which a period closes, which is 48 hours after the month ends unless you change that. From then on the period's invoice can be downloaded, and it never changes.
+- An **adjustment** is a record that first arrives after its period has closed. It's billed on a line of its own in the earliest period that's still open.
 
-    stet build
-    OPERATOR_NAME=olga OPERATOR_PASSWORD='a long password' tmp/main
+An *operator* registers meters, issues their keys and adds the *billing staff*, who download invoices and can correct records. NOTES.md has the rules that must always hold, and the finer ones that this page leaves out.
+
+## Try it
+
+This example bills last month, on data that it then throws away. So that you needn't wait for a cutoff, it starts the server with last month's cutoff still to come, and restarts it with that cutoff in the past. Run it in bash from the project's folder. It needs python3 and curl 7.82 or later, and port 8080 has to be free.
+
+```bash
+stet build
+
+# Find last month, and how many hours there were from its end to the start of today.
+read month hours < <(python3 -c "
+from datetime import datetime, timedelta, timezone
+now = datetime.now(timezone.utc)
+print((now - timedelta(days=now.day)).strftime('%Y-%m'), 24 * (now.day - 1))")
+
+data=$(mktemp -d)
+start() {
+  DATA=$data CUTOFF_HOURS=$1 OPERATOR_NAME=olga OPERATOR_PASSWORD='a long password' \
+    tmp/main >>"$data.log" 2>&1 &
+  server=$!
+  curl -s -o /dev/null --retry 30 --retry-delay 1 --retry-connrefused 127.0.0.1:8080/healthz
+}
+stop() { kill $server; wait $server; }
+field() { python3 -c "import json, sys; print(json.load(sys.stdin)['$1'])"; }
+api() { curl -s -H "Authorization: Bearer $1" "127.0.0.1:8080$2" "${@:3}"; echo; }
+
+# Start with last month open. Log in, register ann's meter and issue its key.
+start $((hours + 48))
+olga=$(curl -s 127.0.0.1:8080/login --json '{"name":"olga","password":"a long password"}' | field token)
+api $olga /meters --json '{"id":"m1","customer":"ann"}'
+key=$(api $olga /meters/m1/key -X POST | field key)
+
+# r1 is from last month, so it's counted. r0's period closed long ago, so it's deferred.
+usage='{"records":[{"id":"r1","at":"'$month'-15T08:00:00Z","quantity":1200},
+                   {"id":"r0","at":"2020-01-15T08:00:00Z","quantity":50}]}'
+api $key /usage --json "$usage"
+
+# The meter sends both again under a new key, and they're merged. Staff can ask why.
+key=$(api $olga /meters/m1/key/rotate -X POST | field key)
+api $key /usage --json "$usage"
+api $olga /meters/m1/records/r0
+
+# Restart with last month's cutoff in the past, which closes it, and download its invoice.
+stop
+start $hours
+api $olga /periods/$month/invoice.csv
+
+stop
+rm -r "$data" "$data.log"
+```
+
+The invoice has the usage and the adjustment, once each. In January 2027 it looks like this:
+
+```text
+period,kind,customer,meter,quantity,usage_period,record,used_at
+2026-12,usage,ann,m1,1200,2026-12,,
+2026-12,adjustment,ann,m1,50,2020-01,r0,2020-01-15T08:00:00.000Z
+```
+
+## Settings
+
+In real use, you leave `tmp/main` running, and each period closes by itself at its cutoff. The server reads these from its environment.
 
 | Setting | Default | |
 |-|-|-|
@@ -13,35 +76,6 @@ An HTTP service that takes usage records from meters and counts each one once, h
 | `CUTOFF_HOURS` | The saved value, or 48 for new data | How long after a month ends (in UTC) its period closes. It's saved, and a start with it missing or blank keeps it. Lowering it can close a period at once, for good |
 | `HOST`, `PORT` | 127.0.0.1, 8080 | Where it listens |
 | `DATA` | data | The folder for its data |
-
-In another shell, register a meter, send a record, rotate the key and send the record again:
-
-    field() { python3 -c "import json, sys; print(json.load(sys.stdin)['$1'])"; }
-    api() { curl -s -H "Authorization: Bearer $1" "127.0.0.1:8080$2" "${@:3}"; echo; }
-
-    olga=$(curl -s 127.0.0.1:8080/login --json '{"name":"olga","password":"a long password"}' | field token)
-    api $olga /meters --json '{"id":"m1","customer":"ann"}'
-    key=$(api $olga /meters/m1/key -X POST | field key)
-
-    usage='{"records":[{"id":"r1","at":"2026-01-15T08:00:00Z","quantity":1200}]}'
-    api $key /usage --json $usage    # deferred, since January 2026 has closed
-    key=$(api $olga /meters/m1/key/rotate -X POST | field key)
-    api $key /usage --json $usage    # merged
-
-    api $olga /meters/m1/records/r1  # why
-    api $olga /meters/m1             # 1200 in pending adjustments
-
-    fix='{"reason":"spike","corrections":[{"record":"r1","number":1,"quantity":120}]}'
-    api $olga /meters/m1/corrections --json $fix  # a difference of -1080
-
-## When the clock is in doubt
-
-Closing is final, and the service can't know the true time. So the clock is *in doubt* while it's at or past the cutoffs of both of the two earliest open periods, whether it jumped, the server was down that long, or `CUTOFF_HOURS` was lowered. Until that ends, no period closes by itself, and an upload gets 503 `clock_in_doubt`, saves nothing and uses no allowance. So does a correction, or a change of customer. All else that staff can do still works, `GET /periods` has `"clock_in_doubt": true`, and the log says what to do.
-
-- If the clock is wrong, correct it, and all goes on without a restart. If `CUTOFF_HOURS` is, restart with the right value.
-- If both are right, an operator sends `POST /periods/close` with `{"through": "2027-04"}`, naming the latest period whose cutoff has passed. That closes every period through it, for good. Any other period gets 409 `wrong_period`, and asking when there's no doubt gets 409 `not_in_doubt`.
-
-This has two limits. A shorter jump can still close one period early, and such jumps add up, since each can close one more. And the clock at the very first start is trusted.
 
 ## Routes
 
@@ -56,7 +90,7 @@ Callers send `Authorization: Bearer` with a login's token or a meter's key. An o
 | | `POST /meters/:meter/key/rotate` | Replaces the key |
 | | `DELETE /meters/:meter/key` | Withdraws the key |
 | | `POST /staff`, `GET /staff`, `DELETE /staff/:id` | Adds billing staff with `{name, password}`, lists staff, or removes someone |
-| | `POST /periods/close` | Takes `{through}` while the clock is in doubt, and returns what `GET /periods` then does |
+| | `POST /periods/close` | Takes `{through}` while [the clock is in doubt](#when-the-clock-is-in-doubt), and returns what `GET /periods` then does |
 | Billing staff | `GET /periods` | Each period's cutoff, or when it closed, and `clock_in_doubt` |
 | | `GET /periods/2027-02/invoice.csv` | A closed period's invoice lines: a `usage` line for each meter, then an `adjustment` line for each late record, and then a `correction` line for each late correction that made a difference |
 | | `GET /meters` | The meters, with their customers, and each `key`'s `id`, `issued_at` and `last_used_at` |
@@ -73,22 +107,30 @@ Callers send `Authorization: Bearer` with a login's token or a meter's key. An o
 
 Meters, records, resends, corrections, conflicts and refusals come in pages. Pass a page's `next` as `?from=`, and `limit` for up to 1,000 at a time.
 
-A record's `id` is the meter's own, and has to be the same in every resend. `at` is when the usage took place, in the years 0 to 9999 in UTC. `quantity` is how much was used, and not a running total, as a whole number up to 1,000,000,000. Ids of records, meters and customers have up to 64 letters, digits or `- _ . :`, and start with a letter or digit.
+## Sending records
+
+An upload is a *batch* of at most 1,000 records, which is saved whole or not at all. One malformed record gets the whole batch a 400. Each meter has an *allowance* of 100,000 records at once, and 100,000 more each day, counting resends. Past that it gets 429.
+
+A record's `at` has to be in the years 0 to 9999 in UTC. Its `quantity` is how much was used, and not a running total, as a whole number up to 1,000,000,000. Ids of records, meters and customers have up to 64 letters, digits or `- _ . :`, and start with a letter or digit.
+
+The reply gives each record one of these outcomes.
 
 | Outcome | The record |
 |-|-|
 | `counted` | Is new, and is billed in its own period |
 | `deferred` | Is new and late, and is an adjustment in the period `billed_in` |
 | `merged` | Had already come, and isn't counted again |
-| `conflict` | Has an id that had already come with another time or quantity. The first stands |
+| `conflict` | Has an id that had already come with another time or quantity. The first stands, and this one is kept for staff. It's billed only if they [correct the record](#correcting-a-record) |
 | `too_early` | Is dated over 24 hours ahead, and is only counted in `GET /refusals`. It can be sent again later |
+
+## Finding a meter that's going unbilled
 
 An entry in `GET /refusals` has `meter`, `customer`, `too_early_records`, `malformed_batches`, `last_at` and `last_reason`. A malformed batch is an upload under a working key that got 400, or 413 for a body of over 524,288 bytes (512 KiB). Neither uses any allowance. The counts are of every sending, repeats too. `last_at` is the server's time of the latest refusal, and `last_reason` has at most 200 characters.
 
 These refusals aren't counted:
 
 - A body of over 4,194,304 bytes (4 MiB), which gets 413 without being read.
-- A 413 while the clock is in doubt.
+- A 413 while [the clock is in doubt](#when-the-clock-is-in-doubt).
 - Any other status, such as 401, 408, 415, 422, 429, 503 or 507, and a request that isn't valid HTTP, such as one with a broken `content-length` or chunk.
 
 A 401 doesn't say which meter got it, so look for those in `GET /meters`. A key's `last_used_at` is the server's time when it was last used, whatever the reply, or null if it never was. Using an old key doesn't change it. So **if it stays null** for longer after `issued_at` than the meter goes between uploads, the meter has missed a rotation, or has gone silent.
@@ -97,7 +139,7 @@ A 401 doesn't say which meter got it, so look for those in `GET /meters`. A key'
 
 ## Correcting a record
 
-A correction's `quantity`, from 0 to 1,000,000,000, becomes the record's *standing quantity*, so 0 voids it. The record keeps its first `quantity` and its time, and shows its `standing_quantity` and its count of `corrections`. Uploads are still compared with what was first sent.
+Staff can correct a record whose quantity is wrong, and each correction is kept. A correction's `quantity`, from 0 to 1,000,000,000, becomes the record's *standing quantity*, so 0 voids it. The record keeps its first `quantity` and its time, and shows its `standing_quantity` and its count of `corrections`. Uploads are still compared with what was first sent.
 
 A request has a `reason` of 1 to 200 characters that isn't blank, and 1 to 1,000 corrections, which are taken in order and saved whole or not at all. `number` is 1 for a record's first correction, 2 for its second, and so on. Any other gets 409 `wrong_number`, so a retry or a race can't apply twice. A 409, or the 404 for an unknown record, names it in `record`. No refused request counts among the meter's refusals.
 
@@ -125,89 +167,51 @@ A closed period's invoice never changes, and goes on naming the customer that th
 
 The meter keeps its id, key, allowance, records, resends, corrections and totals, and needn't have a key. It can be changed any number of times. Naming the customer that it already has gets 200 and changes nothing, so a retry is safe.
 
+## When the clock is in doubt
+
+Closing is final, and the service can't know the true time. So the clock is *in doubt* while it's at or past the cutoffs of both of the two earliest open periods, whether it jumped, the server was down that long, or `CUTOFF_HOURS` was lowered. Until that ends, no period closes by itself. An upload, a correction or a change of customer gets 503 `clock_in_doubt`, saves nothing and uses no allowance. All else that staff can do still works, `GET /periods` has `"clock_in_doubt": true`, and the log says what to do.
+
+- If the clock is wrong, correct it, and all goes on without a restart. If `CUTOFF_HOURS` is, restart with the right value.
+- If both are right, an operator sends `POST /periods/close` with `{"through": "2027-04"}`, naming the latest period whose cutoff has passed. That closes every period through it, for good. Any other period gets 409 `wrong_period`, and asking when there's no doubt gets 409 `not_in_doubt`.
+
+This has two limits. A shorter jump can still close one period early, and such jumps add up, since each can close one more. And the clock at the very first start is trusted.
+
 ## What's proved
 
-These take it as given that the libraries work as they say. They share four limits:
+The proofs take it as given that the libraries work as they say, and they share these limits:
 
-- Every time is by the server's clock, so [a wrong clock](#when-the-clock-is-in-doubt) can still close a period early.
-- They're about what the service decides and stores. Reading a request, knowing who sent it, writing the reply or the CSV, and surviving a crash are only tested.
-- It isn't proved that a change gets saved. The store can refuse any, as when the disk is full, the key has just been withdrawn, or it's too much work. Nothing changes then.
-- Two rules need an operator: changing a customer, and closing several periods at once. In the two routes that do those, the caller's role is checked on every call. It's proved that nothing else does them without an operator.
+- They go by the server's clock, so [a wrong clock](#when-the-clock-is-in-doubt) can still close a period early.
+- They cover what the service decides and stores. Reading a request, knowing who sent it, writing the reply or the CSV, and surviving a crash are only tested.
+- They don't say that a change gets saved. The store can refuse any, as when the disk is full, the key has just been withdrawn, or it's too much work. Nothing changes then.
+- The two routes that change a customer or close several periods check for an operator on every call. It's proved that nothing else does either without one.
 
-For every route and job:
+These are proved of every route and job:
 
-- A stored record is never removed, nothing in it changes but its standing quantity and its count of corrections, and a meter has one record for each id.
-- A stored correction is never changed or removed. A record's corrections are numbered from 1 with no gap, and each one's difference is from the quantity before it. The record's standing quantity is its last correction's, or the one first sent if it has none.
-- A record's own period is the month that its time is in. A record or a correction is billed there if that's open when it's saved, and otherwise in the earliest open period.
-- No period closes before its cutoff, which is `CUTOFF_HOURS` after midnight UTC at its month's end. Only a restart can change that setting.
-- After the first start, a period closes without an operator only if it's the only one that's due. So none closes by itself while the clock is in doubt.
-- A closed period never opens again, and nothing that's on its invoice changes, including its customers.
-- Every open period of a meter goes to the customer that it has now.
-- Only an operator changes a meter's customer.
-- A period is never removed from the list of periods, and every closed period in which a record or a correction is billed is on it.
-- A meter's usage and adjustments in each period are the sums of the stored records and differences that belong there.
-- A meter's lifetime billed usage equals its closed totals plus its pending adjustments. It also equals the sum of the standing quantities of all its records whose own periods have closed.
-- A stored resend is never removed, and its count never falls. It's marked as a conflict exactly when its time or quantity differs from the record's as first sent. Once it's marked as settled, it stays so.
-- A meter's entry in the refusals is never removed, and its counts never fall.
+- **Nothing is lost.** A meter has one record for each id, which stays as it was sent. Its corrections never change and have no gaps, and the last one gives its standing quantity. Resends and refusals are never forgotten, and a resend is a conflict exactly when it differs from its record.
+- **Everything is billed in the right period.** That's the record's own if it's open, and otherwise the earliest open one. Open periods go to the meter's present customer.
+- **The totals add up.** Each is the sum of its records and corrections. A meter's lifetime billed usage equals its closed totals plus its pending adjustments, and also the standing quantities of its records from closed periods.
+- **Closing is final, and never early.** A closed period stays listed, and nothing on its invoice changes. After the first start, a period closes without an operator only if it's the only one that's due. Only a restart that gives `CUTOFF_HOURS` a value moves a cutoff.
 
-For the calendar:
+These are proved of particular requests:
 
-- The clock is in doubt exactly when it's at or past the cutoffs of both of the two earliest open periods.
-- An operator's request to close periods succeeds exactly when the clock is in doubt and it names the latest period that's due. It then closes every period through that one. Otherwise it changes nothing.
-- If `CUTOFF_HOURS` has no value, the saved one is kept.
-
-For an upload, once it's known to be well formed and within its meter's allowance:
-
-- If the clock is in doubt, it's refused and changes nothing.
-- Otherwise each record gets the outcome in the table above, and that agrees with what's stored. An id that the meter already has stored adds nothing to any total, whichever key sent it. That a rotated key stands for the same meter is only tested.
-- No correction, and no stored record's standing quantity, is changed.
-- Each `merged` or `conflict` outcome adds one to the stored count of that resend.
-- Each `too_early` outcome adds one to the meter's `too_early_records`, and nothing to any total.
-- Other meters' records, totals and refusals aren't changed, and they make no difference to the reply. This says nothing of how long the reply takes.
-
-For a request of corrections, once its meter and its author are known:
-
-- A correction is rejected if its record doesn't exist or its number isn't the next. Otherwise only what it `settles` can get it rejected.
-- If the request is saved, each correction in it is new, and is stored under its record and number, with its quantity, what it settles, the reason, the author and the time.
-- A saved request changes no other meter's totals, and no record that it doesn't name. A difference of 0 changes no total.
-
-For a change of customer that's well formed, and doesn't repeat an `idempotency-key`:
-
-- If the clock is in doubt or the meter is unknown, it's refused and changes nothing.
-- Otherwise the meter is the new customer's, and so is each of its open periods whose cutoff is still to come. A period whose cutoff has passed keeps its customer, even if it hadn't been closed yet.
-- No total, record, resend, correction or refusal changes, and no other meter. Naming the customer that it already has leaves the meter as it was.
-
-Counting a malformed batch adds one to its meter's `malformed_batches`, and changes nothing outside that meter's entry in the refusals.
-
-For a closed period's invoice whose pages are read to the end, whatever is saved between them:
-
-- Each meter that has a total in the period has exactly one usage line, with that period's customer and usage. No other meter has one.
-- Each adjustment line is one of the period's stored adjustments, none comes twice, and none with a quantity above 0 is missing. That holds because **every download checks** the lines that it reads from the disk's index, and stops if they're wrong. It isn't proved that the check always passes.
-- By the same check, the correction lines are exactly the period's stored late corrections whose difference isn't 0, each once and in order.
+- **The clock** is in doubt exactly when the section above says. An operator's request to close periods then succeeds exactly when it names the latest that's due.
+- **An upload** that's well formed and within its allowance changes nothing if the clock is in doubt. Otherwise each record gets the outcome in the table above, only a new one adds to a bill, and each resend or early record is counted for staff. It undoes no correction. It doesn't change other meters' records, totals or refusals, and those make no difference to its reply, though the proof says nothing of how long the reply takes. Counting a malformed batch changes only its meter's refusals.
+- **A correction** whose meter and author are known is rejected if its record is unknown or its number isn't the next, and otherwise only for what it `settles`. If the request is saved, each is stored as it was asked for, and no other meter changes, nor any record that it doesn't name.
+- **A change of customer** that's well formed, and doesn't repeat an `idempotency-key`, changes nothing if the clock is in doubt or the meter is unknown. Otherwise it moves just that meter's periods whose cutoffs are still to come, and changes no quantity.
+- **An invoice** whose pages are read to the end has the right line, exactly once, for each meter with a total, each adjustment above 0 and each late correction that made a difference. For the last two, that holds because **every download checks** its lines, and stops if they're wrong. It isn't proved that the check always passes, and the proof has its own copy of the route's loop.
 
 ## What's only tested or checked at run time
 
-Tested:
+The tests run the whole server through races, crashes, bad disks and jumps of the clock, and compare generated histories with plain models. These are only tested:
 
-- That the routes for uploads, corrections, changes of customer and confirmations pass what was sent to the proved code, that a rejected request of corrections saves nothing, and that an open period's invoice is refused.
-- That a download finishes, has the adjustments of 0 too, and sends the lines that it read as CSV. The proof has its own copy of the route's loop over the pages. Tests use pages of one to three rows while records and corrections arrive, 3,003 meters of which 2,001 in a row have no line, 70,000 adjustments and 20,000 corrections.
-- What's in the replies, the explanations and the lists of conflicts and corrections, which are also read from indexes on disk. Generated histories compare outcomes, customers, balances, invoices, resends, corrections, conflicts, what a conflict's `why` says is billed, and refusals with a plain model.
-- That only a listed conflict can be settled, and that it then leaves the list under every key, including a later one.
-- Who may use each route, which meter a key stands for, that an old key stops working, and that a change of customer leaves the meter's key and allowance alone.
-- That a key's last use is shown, whatever its upload's reply, and survives a crash or a power loss.
-- That the rest of the server tells a meter nothing about another's records either. A scene is run with and without them, and all that the meter is sent has to match.
-- That the allowance runs out, refills, and is each meter's own, whichever key it uses and among 120,000 meters.
-- That an upload which saves nothing uses no allowance, and one that may have been saved does, unless a panic or a limit stopped it. Scenes have a full disk and a failing one, and generated uploads end with any error, a panic or the limit on CPU time.
-- That a period closes by itself at its cutoff, and that `CUTOFF_HOURS` is read into the calendar at each start, with a missing or blank one as no value. Generated starts, jumps of the clock and confirmations are compared with a plain model.
-- That while the clock is in doubt any batch gets 503 and uses no allowance, a correction or a change of customer gets 503, staff can do their other work, and the log says what to do.
-- That corrections and changes of customer get 503, then 400 and then 404, whatever the unknown meter's id.
-- That each batch which gets 400 or 413 is counted as malformed, within the limits above, and no other is, and an entry's time and reason.
-- That an acknowledged record, correction, change of customer or refusal survives a crash, a power loss or a bad disk, that uploads which race or are cut off count once, and that corrections which race apply once.
+- The routes pass what was sent to the proved code, and refuse requests in the right order. A rejected request of corrections saves nothing, and an open period's invoice is refused.
+- Each route admits only the right callers. A rotated key stands for the same meter, an old one stops working, and a key's last use is shown. The rest of the server tells a meter nothing about another's records.
+- The replies, explanations and lists are right. Only a listed conflict can be settled, and it then leaves the list under every key. Just the right batches are counted as malformed.
+- A download finishes, has the adjustments of 0 too, and sends the lines that it read.
+- The allowance is each meter's own, refills, and is given back when an upload saves nothing. A change of customer leaves it and the key alone.
+- A period closes by itself at its cutoff, and `CUTOFF_HOURS` is read at each start, with a blank one as no value. While the clock is in doubt, corrections get 503, staff can do their other work, and the log says what to do.
+- Whatever was acknowledged survives a crash, a power loss or a bad disk, and requests that race or are cut off count once.
 
-Each change is checked as it's saved. It's refused if it would:
+Each change is also checked against the rules in src/state_rules.stet as it's saved, and is refused if it breaks one. Four of them aren't proved. Those say that a record is added only under the key that it names, that a correction is made only by the member of staff that it names, that a conflict is settled only by a correction that names it, and that a change moves a meter's totals by as much as its records' standing quantities.
 
-- Add a record under any caller but the key that the record names, or move a meter's totals by more or less than its records' standing quantities.
-- Add a correction under any caller but the member of staff that it names, or mark a conflict as settled by a correction that doesn't name it.
-- Alter a record as it was sent, a correction or a closed total, move a standing quantity without a correction, misplace a record or a correction, forget a resend or a refusal, change a customer without an operator or for a closed period, close a period early, close two without an operator, or lose a period's row. These are also proved, above.
-
-The compiler checks that no route or job calls the function that sets the cutoff time, and that only `POST /periods/close` calls the one that confirms the clock.
+The compiler checks that no route or job sets `CUTOFF_HOURS`, and that only `POST /periods/close` confirms the clock.
