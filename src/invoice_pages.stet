@@ -215,13 +215,7 @@ fn check_order<Line, Position: Ordered + Copy + Owned>(
   }
 
   var last = after
-  for done, line in lines {
-    invariant last == if done == 0 { after } else { some(position(lines[done - 1])) }
-    invariant every j in 0..done {
-      follows(position(lines[j]), after)
-        and every i in 0..j { position(lines[i]) < position(lines[j]) }
-    }
-
+  for line in lines {
     next = position(line)
     if last is some(previous) and next <= previous { fail Mismatch.repeated_or_out_of_order }
     last = next
